@@ -1,0 +1,19 @@
+// Places on the gong. Every length in the rules is measured in radii of the gong.
+
+// The center is at 0, 0. x runs to the right, and y runs toward the player.
+pub data Spot { x: F64 = 0.0, y: F64 = 0.0 }
+pub Spot is vector
+
+pub fn Spot.polar(radius: F64, angle: F64) -> Spot {
+  Spot { x: radius * angle.cos(), y: radius * angle.sin() }
+}
+
+pub fn Spot.length(self) -> F64 { (@x * @x + @y * @y).sqrt() }
+
+pub fn Spot.distance_to(self, other: Spot) -> F64 { (self - other).length() }
+
+// Returns the nearest spot that's within `radius` of the center.
+pub fn Spot.limited_to(self, radius: F64) -> Spot {
+  length = @length()
+  if length > radius { self * (radius / length) } else { self }
+}

@@ -1,0 +1,99 @@
+// One game: the gong, the flea and the prizes, moved on a tick at a time.
+import ./flea { Controls, Flea, tick, ticks_per_second }
+import ./gong { Gong }
+import ./patterns { Pattern }
+import ./prizes { Prize, Stage }
+import ./spot { Spot }
+
+// Where the flea came down, and the gong just before and just after.
+pub data Landing { spot: Spot, before: Gong, after: Gong, was_dive: Bool }
+
+pub fn Landing.change(self, pattern: Pattern) -> Int {
+  @after.level(pattern) - @before.level(pattern)
+}
+
+// Other files can't write these fields, so `step` is the only way to change a game.
+pub type Game {
+  pub readonly gong: Gong = Gong {},
+  pub readonly flea: Flea = Flea {},
+  pub readonly last_landing: Landing? = none,
+  pub readonly landings: Int = 0,
+  ticks: Int = 0,
+  stages: [Stage; 7] = [Stage.in_glass(0); 7],
+}
+
+pub fn Game.new() -> Game {
+  claim every prize: Prize { result.stage(prize) == :in_glass(0) }
+
+  Game {}
+}
+
+pub fn Game.stage(self, prize: Prize) -> Stage { @stages[Int(prize)] }
+
+pub fn Game.has(self, prize: Prize) -> Bool { @stage(prize) == :collected }
+
+pub fn Game.prize_count(self) -> Int { Prize.all.count(prize => @has(prize)) }
+
+pub fn Game.is_won(self) -> Bool { Prize.all.all(prize => @has(prize)) }
+
+// The clock stops with the last prize, though she can go on bouncing.
+pub fn Game.seconds(self) -> Int { @ticks / ticks_per_second }
+
+pub fn Game.step(edit self, controls: Controls) {
+  // A prize never comes back, so it can't be collected twice.
+  claim every prize: Prize {
+    if old @has(prize) { @has(prize) }
+  }
+
+  // A prize is collected exactly when it's out of its glass and the flea touches it.
+  claim every prize: Prize {
+    if not old @has(prize) {
+      @has(prize) == (old @stage(prize) == :bare and prize.is_touched_by(@flea))
+    }
+  }
+
+  // Glass only breaks while the gong is sounding its mixture.
+  claim every prize: Prize {
+    if old @stage(prize) is :in_glass(_) and @stage(prize) is not :in_glass(_) {
+      prize.rings_with(@gong)
+    }
+  }
+
+  // Whatever the player does, a pattern gains nothing while she's over one of its lines.
+  claim every pattern: Pattern {
+    if pattern.is_motionless_at(@flea.spot) {
+      @gong.strength(pattern) <= old @gong.strength(pattern)
+    }
+  }
+
+  if not @is_won() { @ticks += 1 }
+  if move(edit @flea, edit @gong, controls) is some(landing) {
+    @last_landing = landing
+    @landings += 1
+  }
+
+  for prize in Prize.all {
+    @stages[Int(prize)] = @stage(prize).next(prize, @gong, @flea)
+  }
+}
+
+// The landing that she would make if she dived now. It's found by playing that dive on a copy.
+pub fn Game.forecast(self) -> Landing {
+  var diver = copy @flea, metal = copy @gong
+  if not diver.is_diving() { diver.motion = :flying }
+  loop {
+    if move(edit diver, edit metal, Controls { holds_dive: true }) is some(landing) {
+      return landing
+    }
+  }
+}
+
+fn move(edit flea: Flea, edit gong: Gong, controls: Controls) -> Landing? {
+  gong.ring(tick)
+  flea.fly(controls)
+  if not flea.has_reached(gong) { return none }
+
+  (before, was_dive) = (gong, flea.is_diving())
+  flea.bounce(edit gong)
+  Landing { spot: flea.spot, before, after: gong, was_dive }
+}

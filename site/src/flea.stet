@@ -79,12 +79,15 @@ pub fn Flea.has_reached(self, gong: Gong) -> Bool {
   @climb < 0.0 and @height <= gong.height_at(@spot)
 }
 
-// Strikes the gong, which throws her up by as much as it's then vibrating there.
+// The gong throws her up by as much as it's vibrating where she lands.
+pub fn throw_height(gong: Gong, spot: Spot) -> F64 {
+  min(own_hop + throw_per_swing * gong.swing_at(spot), highest_throw)
+}
+
 pub fn Flea.bounce(edit self, edit gong: Gong) {
   gong.strike(@spot, @force())
-  peak = min(own_hop + throw_per_swing * gong.swing_at(@spot), highest_throw)
   @height = gong.height_at(@spot)
-  @climb = (2.0 * gravity * (peak - @height)).sqrt()
+  @climb = (2.0 * gravity * (throw_height(gong, @spot) - @height)).sqrt()
   @motion = :rebounding
 }
 

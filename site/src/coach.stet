@@ -1,0 +1,85 @@
+// What the player should try next, and where.
+import math { tau }
+import ./flea { throw_height }
+import ./game { Game }
+import ./gong { Gong }
+import ./patterns { Pattern, halo_radius }
+import ./prizes { Prize, wants }
+import ./spot { Spot }
+
+pub type Advice = feed(Pattern) | damp(Pattern) | hold | get_louder | grab | play_on
+
+pub fn advise(game: Game, prize: Prize) -> Advice {
+  match game.stage(prize) {
+    :in_glass(_) => advise_mixture(game.gong, prize)
+    :bare if throw_height(game.gong, liveliest_spot(game.gong)) < prize.height => :get_louder
+    :bare => :grab
+    :collected => :play_on
+  }
+}
+
+fn advise_mixture(gong: Gong, prize: Prize) -> Advice {
+  wrong = Pattern.all.filter(pattern => not prize.band(pattern).has(gong.level(pattern)))
+  worst = wrong.max_by(pattern => distance_from_band(gong, prize, pattern)) else return :hold
+  if wants(prize, worst) { :feed(worst) } else { :damp(worst) }
+}
+
+// This doesn't round, or the advice would flicker between two patterns that are nearly tied.
+fn distance_from_band(gong: Gong, prize: Prize, pattern: Pattern) -> F64 {
+  (band, level) = (prize.band(pattern), gong.strength(pattern) * 100.0)
+  max(F64(band.low) - level, level - F64(band.high))
+}
+
+// The spots to mark on the gong.
+pub fn Advice.marks(self, gong: Gong) -> List<Spot> {
+  match self {
+    :feed(pattern) | :damp(pattern) => purest_spots(pattern)
+    :get_louder | :grab => [liveliest_spot(gong)]
+    :hold | :play_on => []
+  }
+}
+
+// Where the other patterns' lines cross. Clover is never alone, since Seesaw moves wherever it
+// does.
+fn purest_spots(pattern: Pattern) -> List<Spot> {
+  match pattern {
+    :halo => [Spot {}]
+    :seesaw => on_halo_ring([0.0, 180.0])
+    :clover => on_halo_ring([60.0, 120.0, 240.0, 300.0])
+    :star => on_halo_ring([90.0, 270.0])
+  }
+}
+
+fn on_halo_ring(degrees: [F64]) -> List<Spot> {
+  degrees.map(angle => Spot.polar(halo_radius, angle.to_radians()))
+}
+
+// The four quarters of the gong swing alike, so one is enough to search.
+const lively_candidates: List<Spot> =
+  [Spot {}] + List.filled_by(7, i => Spot.polar(0.88, F64(i) * tau / 24.0))
+
+fn liveliest_spot(gong: Gong) -> Spot {
+  lively_candidates.max_by(spot => gong.swing_at(spot)) else panic("there are candidates")
+}
+
+pub fn Advice.headline(self, prize: Prize) -> Text {
+  match self {
+    :feed(pattern) => "Feed {pattern.title}"
+    :damp(pattern) => "Hush {pattern.title}"
+    :hold => "The glass is ringing!"
+    :get_louder => "Louder!"
+    :grab => "Grab the {prize.title.lower_ascii()}"
+    :play_on => "The gong is yours"
+  }
+}
+
+pub fn Advice.detail(self) -> Text {
+  match self {
+    :feed(pattern) => "Steer over a mark, and dive when it says ▲ {pattern.title} under her."
+    :damp(pattern) => "Steer over a mark, and dive when it says ▼ {pattern.title} under her."
+    :hold => "Hold that mixture for a moment."
+    :get_louder => "The gong can't throw her that high yet. Feed any pattern."
+    :grab => "Bounce on the mark, then steer to the ring under the prize."
+    :play_on => "Play it for as long as you like."
+  }
+}

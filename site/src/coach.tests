@@ -1,0 +1,70 @@
+import random
+import ./flea { Controls, ticks_per_second }
+import ./helpers { gong_at }
+
+test "the coach names the pattern that's furthest out" {
+  expect advise_mixture(gong_at([0, 0, 0, 0]), :sugar) == :feed(:halo)
+  expect advise_mixture(gong_at([60, 40, 0, 0]), :cherry) == :damp(:halo)
+  expect advise_mixture(gong_at([35, 40, 0, 0]), :cherry) == :feed(:seesaw)
+  expect advise_mixture(gong_at([30, 50, 0, 0]), :cherry) == :hold
+}
+
+test "a pattern moves well at its marks, and at most one other does" (pattern: Pattern) {
+  for spot in purest_spots(pattern) {
+    expect pattern.shape(spot).abs() > 0.65
+    others = Pattern.all.filter(other => other != pattern and not other.is_motionless_at(spot))
+    expect others == if pattern == :clover { [:seesaw] } else { [] }
+  }
+}
+
+// Does what the coach says, using only what the page shows.
+fn obey(game: Game, prize: Prize) -> Controls {
+  advice = advise(game, prize)
+  flea = game.flea
+  is_high_enough = flea.height > prize.height or (flea.climb > 0.0 and was_thrown_to(game, prize))
+  if advice == :grab and is_high_enough { return Controls { steering: :toward(prize.spot()) } }
+
+  marks = advice.marks(game.gong)
+  mark = marks.min_by(spot => spot.distance_to(flea.spot)) else return Controls {}
+  forecast = game.forecast()
+  gain = match advice {
+    :feed(pattern) => forecast.change(pattern)
+    :damp(pattern) => -forecast.change(pattern)
+    else => Pattern.all.sum(pattern => forecast.change(pattern))
+  }
+
+  is_ready = flea.spot.distance_to(mark) < 0.06 and flea.climb < 0.3 and gain >= 6
+  Controls { steering: :toward(mark), holds_dive: is_ready or flea.is_diving() }
+}
+
+fn was_thrown_to(game: Game, prize: Prize) -> Bool {
+  landing = game.last_landing else return false
+  throw_height(landing.after, landing.spot) >= prize.height
+}
+
+test "a slow player who obeys the coach wins every prize" {
+  set_time_limit(2m)
+  ticks_between_looks = each(15, 30, 45)
+  var game = Game()
+  for prize in Prize.all {
+    while not game.has(prize) {
+      controls = obey(game, prize)
+      for _ in 0..ticks_between_looks { game.step(controls) }
+      expect game.seconds() < 600
+    }
+  }
+
+  expect game.is_won() and game.prize_count() == 7
+}
+
+test "diving at random doesn't build a roar" {
+  set_time_limit(2m)
+  var dice = random.new(each(1, 2, 3)), game = Game()
+  while game.seconds() < 300 {
+    target = Spot.polar(dice.float().sqrt(), dice.float() * tau)
+    controls = Controls { steering: :toward(target), holds_dive: dice.below(2) == 0 }
+    for _ in 0..ticks_per_second / 2 { game.step(controls) }
+  }
+
+  expect game.stage(:crown) == :in_glass(0)
+}

@@ -1,0 +1,24 @@
+// Where things in the game appear in the picture. There's no perspective, so whatever hangs over a
+// spot is drawn straight above it.
+import ./spot { Spot }
+
+pub const width = 1000.0
+pub const height = 860.0
+
+// One radius of the gong is this long in the picture: across it, into it and upward.
+pub const across = 440.0
+pub const deep = 176.0
+pub const tall = 360.0
+
+pub data Point { x: F64, y: F64 }
+
+const center = Point { x: 500.0, y: 610.0 }
+
+pub fn project(spot: Spot, lift: F64 = 0.0) -> Point {
+  Point { x: center.x + spot.x * across, y: center.y + spot.y * deep - lift * tall }
+}
+
+// The spot of the resting gong that's drawn at a point.
+pub fn spot_at(point: Point) -> Spot {
+  Spot { x: (point.x - center.x) / across, y: (point.y - center.y) / deep }
+}

@@ -1,9 +1,21 @@
-// Flea on a Gong.
-import ./gong { Gong }
-import ./surface { Surface }
+// Flea on a Gong: the page's layout and its keys.
+import ./input
+import ./session
+import ./stage { Stage }
+
+fn press_key(event: KeyEvent) {
+  if event.ctrl or event.meta or event.alt { return }
+  if session.phase == :playing { input.press_key(event) }
+}
 
 view Page() {
-  <main class="dark">
-    <div class="stage"><Surface gong={Gong {}}/></div>
+  <main class="dark" on.keydown={press_key(event)} on.keyup={input.release_key(event)}>
+    <div class="theater"><Stage/></div>
+    <aside>
+      <h1>"Flea on a Gong"</h1>
+      if session.phase != :playing {
+        <button autofocus on.click={session.play()}>"Play"</button>
+      }
+    </aside>
   </main>
 }

@@ -1,0 +1,8 @@
+.body { transform-origin: 0 -22px; transition: rotate 0.25s }
+.body.leaping { rotate: -32deg }
+.body.diving { rotate: 88deg; transition-duration: 0.06s }
+
+.limbs, .rush { fill: none; stroke-linecap: round; stroke-linejoin: round }
+.limbs { stroke: #f5b06e; stroke-width: 2.6 }
+.feelers { stroke-width: 1.5 }
+.rush { stroke: #fff8; stroke-width: 2 }

@@ -1,0 +1,64 @@
+// What the player is holding: keys, the mouse or fingers.
+import ./camera { Point }
+import ./flea { Controls, Steering }
+import ./spot { Spot }
+
+type Command = left | right | back | front | dive
+
+// These are physical keys, so WASD keeps its shape on any layout.
+table command_of(code: Str) -> Command? {
+  "ArrowLeft" or "KeyA"  => :left
+  "ArrowRight" or "KeyD" => :right
+  "ArrowUp" or "KeyW"    => :back
+  "ArrowDown" or "KeyS"  => :front
+  "Space"                => :dive
+  else                   => none
+}
+
+var held_keys = Set<Text>()
+var pointed_spot: Spot? = none
+var is_pointer_diving = false
+
+pub live controls = Controls {
+  steering: steering(),
+  holds_dive: @is_pointer_diving or is_held(:dive),
+}
+
+fn steering() -> Steering {
+  direction = Spot { x: axis(:left, :right), y: axis(:back, :front) }
+  if direction.length() > 0.0 { return :along(direction) }
+  if @pointed_spot is some(spot) { :toward(spot) } else { :hover }
+}
+
+fn is_held(command: Command) -> Bool { @held_keys.any(code => command_of(code) == command) }
+
+fn axis(less: Command, more: Command) -> F64 {
+  if is_held(less) == is_held(more) { 0.0 } else if is_held(more) { 1.0 } else { -1.0 }
+}
+
+pub fn press_key(event: KeyEvent) {
+  command = command_of(event.code) else return
+  event.prevent_default()
+  @held_keys.add(event.code)
+
+  // Otherwise she would fly back to the resting mouse as soon as the key was let go.
+  if command != :dive { @pointed_spot = none }
+}
+
+pub fn release_key(event: KeyEvent) {
+  // Some browsers would click the focused button as Space comes up.
+  if @held_keys.swap_remove(event.code) { event.prevent_default() }
+}
+
+pub fn point(event: PointerEvent) {
+  scale = camera.width / event.width
+  @pointed_spot = camera.spot_at(Point { x: event.x * scale, y: event.y * scale }).limited_to(1.0)
+}
+
+pub fn set_pointer_diving(is_diving: Bool) { @is_pointer_diving = is_diving }
+
+pub fn release_all() {
+  @held_keys.clear()
+  @pointed_spot = none
+  @is_pointer_diving = false
+}

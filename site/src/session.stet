@@ -1,0 +1,42 @@
+// The game that's being played, and the loop that runs it.
+import ./flea { tick }
+import ./game { Game }
+import ./input
+
+// After a stall, the game skips no further ahead than this many seconds.
+const longest_frame = 0.1
+
+pub type Phase = welcome | playing | paused
+
+pub var phase = Phase.welcome
+pub var game = Game()
+
+pub fn play() { @phase = :playing }
+
+pub fn pause() {
+  if @phase == :playing { @phase = :paused }
+  input.release_all()
+}
+
+task run_game {
+  run while @phase == :playing
+
+  var last_frame = await Window.next_frame(), seconds_owed = 0.0
+  loop {
+    now = await Window.next_frame()
+    seconds_owed += min((now - last_frame) / 1000.0, longest_frame)
+    last_frame = now
+    while seconds_owed >= tick / 2.0 {
+      @game.step(input.controls)
+      seconds_owed -= tick
+    }
+  }
+}
+
+// A key that's let go in another window is never reported, so leaving this one pauses the game.
+task pause_when_away {
+  loop {
+    await Window.wait_for(["blur", "visibilitychange"])
+    pause()
+  }
+}

@@ -1,0 +1,7 @@
+.stage { position: relative; user-select: none; -webkit-user-select: none }
+.stage :global(canvas) { position: absolute; left: 0; width: 100% }
+
+svg { position: relative; display: block; width: 100%; overflow: visible; touch-action: none; cursor: crosshair }
+
+/* Pieces come and go, and a press on one that has gone would never be let go. */
+svg :global(*) { pointer-events: none }

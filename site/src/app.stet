@@ -1,5 +1,6 @@
 // Flea on a Gong: the page's layout and its keys.
 import ./input
+import ./meters { Meters }
 import ./session
 import ./stage { Stage }
 
@@ -13,6 +14,7 @@ view Page() {
     <div class="theater"><Stage/></div>
     <aside>
       <h1>"Flea on a Gong"</h1>
+      <Meters gong={session.game.gong} goal={session.goal}/>
       if session.phase != :playing {
         <button autofocus on.click={session.play()}>"Play"</button>
       }

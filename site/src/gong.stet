@@ -45,6 +45,18 @@ pub fn Gong.level(self, pattern: Pattern) -> Int {
   (@strength(pattern) * 100.0).round().to_int_clamped(0, 100)
 }
 
+// A word for how loud all the patterns are together.
+pub fn Gong.voice(self) -> Str { word_for(Pattern.all.sum(pattern => @level(pattern))) }
+
+table word_for(total_level: Int) -> Str {
+  0         => "Silence"
+  1..=39    => "A whisper"
+  40..=99   => "A murmur"
+  100..=179 => "A hum"
+  180..=259 => "A clamor"
+  else      => "A roar"
+}
+
 pub fn Gong.height_at(self, spot: Spot) -> F64 {
   Pattern.all.sum(pattern => @wave(pattern).lift() * pattern.shape(spot))
 }

@@ -52,3 +52,9 @@ test "the metal moves 400 times slower than its tone" {
   expect gong.height_at(Spot {}).is_near(0.0, 1e-9)
   expect gong.wave(:halo).sinking() > 0.98
 }
+
+test "the voice goes from a whisper to a roar" {
+  gongs = [[0, 0, 0, 0], [9, 0, 0, 30], [40, 0, 0, 0], [50, 0, 0, 50], [60, 60, 60, 0], [70; 4]]
+  expect gongs.map(mixture => "{gong_at(mixture).voice()}")
+    == ["Silence", "A whisper", "A murmur", "A hum", "A clamor", "A roar"]
+}

@@ -1,5 +1,5 @@
 import test_tabs { becomes_true, css, wait }
-import ./page_helpers { place_of, start_game }
+import ./page_helpers { levels, place_of, start_game }
 
 with test_tabs
 
@@ -37,4 +37,13 @@ test "a key that was down when the tab was hidden doesn't stick" {
   tab.click("Play")
   wait(2s)
   expect 510.0 < place_of(tab, "#flea").x < 640.0
+}
+
+test "the mouse button dives" {
+  tab = start_game()
+  tab.point_at(css("#scene"), 500.0, 610.0)
+  tab.pointer_down()
+  wait(350ms)
+  tab.pointer_up()
+  expect levels(tab) == [14, 0, 0, 0]
 }

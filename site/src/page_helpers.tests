@@ -1,5 +1,5 @@
 // Steps and questions that the page tests share.
-import test_tabs { BrowserTab, css, open_tab }
+import test_tabs { BrowserTab, css, open_tab, wait }
 import ./camera { Point }
 
 pub fn start_game() -> BrowserTab {
@@ -18,3 +18,15 @@ pub fn place_of(tab: BrowserTab, selector: Str) -> Point {
 }
 
 pub fn is_diving(tab: BrowserTab) -> Bool { tab.attribute(css("#flea"), "data-pose") == "diving" }
+
+// The meters' numbers for Halo, Seesaw, Clover and Star.
+pub fn levels(tab: BrowserTab) -> List<Int> {
+  tab.texts(css(".meter .level")).map(text => text.to_int() else panic("a level is a number"))
+}
+
+// Holds Space until she has landed from her own small hop.
+pub fn dive(tab: BrowserTab) {
+  tab.key_down("space")
+  wait(350ms)
+  tab.key_up("space")
+}

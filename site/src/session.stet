@@ -2,6 +2,7 @@
 import ./flea { tick }
 import ./game { Game }
 import ./input
+import ./prizes { Prize }
 
 // After a stall, the game skips no further ahead than this many seconds.
 const longest_frame = 0.1
@@ -10,6 +11,9 @@ pub type Phase = welcome | playing | paused
 
 pub var phase = Phase.welcome
 pub var game = Game()
+
+// The prize that the meters are aiming for.
+pub live goal = Prize.all.first_where(prize => not @game.has(prize))
 
 pub fn play() { @phase = :playing }
 

@@ -1,0 +1,27 @@
+import test_tabs { css, wait }
+import ./page_helpers { dive, levels, start_game }
+
+with test_tabs
+
+test "a dive on the center moves only Halo's meter" {
+  tab = start_game()
+  expect levels(tab) == [0, 0, 0, 0] and tab.texts(css("#voice")) == ["Silence"]
+
+  // She falls 0.28, so the force is 0.012 + 0.26 × 0.28 / 0.55.
+  dive(tab)
+  expect levels(tab) == [14, 0, 0, 0] and tab.texts(css("#voice")) == ["A whisper"]
+  track = tab.bounding_box(css("[data-pattern=halo] .track"))
+  fill = tab.bounding_box(css("[data-pattern=halo] .fill"))
+  expect (fill.width / track.width).is_near(0.14, 0.005)
+}
+
+test "the meters say and show what the first prize needs" {
+  tab = start_game()
+  expect tab.texts(css(".need"))
+    == ["needs 40 or more", "✓ 30 or less", "✓ 30 or less", "✓ 30 or less"]
+  track = tab.bounding_box(css("[data-pattern=halo] .track"))
+  percents = tab.bounding_boxes(css(".band")).map(
+    band => [band.x - track.x, band.width].map(length => (100.0 * length / track.width).round())
+  )
+  expect percents == [[40.0, 60.0], [0.0, 30.0], [0.0, 30.0], [0.0, 30.0]]
+}

@@ -1,4 +1,5 @@
 // Flea on a Gong: the page's layout and its keys.
+import ./banner { Banner }
 import ./input
 import ./meters { Meters }
 import ./session
@@ -11,7 +12,10 @@ fn press_key(event: KeyEvent) {
 
 view Page() {
   <main class="dark" on.keydown={press_key(event)} on.keyup={input.release_key(event)}>
-    <div class="theater"><Stage/></div>
+    <div class="theater">
+      <Stage game={session.game} advice={session.advice}/>
+      <Banner advice={session.advice}/>
+    </div>
     <aside>
       <h1>"Flea on a Gong"</h1>
       <Meters gong={session.game.gong} goal={session.goal}/>

@@ -22,3 +22,6 @@ pub fn project(spot: Spot, lift: F64 = 0.0) -> Point {
 pub fn spot_at(point: Point) -> Spot {
   Spot { x: (point.x - center.x) / across, y: (point.y - center.y) / deep }
 }
+
+// The SVG transform that moves a drawing to this point.
+pub fn Point.translation(self) -> Text { "translate({@x.to_fixed(1)} {@y.to_fixed(1)})" }

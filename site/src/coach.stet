@@ -7,13 +7,13 @@ import ./patterns { Pattern, halo_radius }
 import ./prizes { Prize, wants }
 import ./spot { Spot }
 
-pub type Advice = feed(Pattern) | damp(Pattern) | hold | get_louder | grab | play_on
+pub type Advice = feed(Pattern) | damp(Pattern) | hold | get_louder | grab(Prize) | play_on
 
 pub fn advise(game: Game, prize: Prize) -> Advice {
   match game.stage(prize) {
     :in_glass(_) => advise_mixture(game.gong, prize)
     :bare if throw_height(game.gong, liveliest_spot(game.gong)) < prize.height => :get_louder
-    :bare => :grab
+    :bare => :grab(prize)
     :collected => :play_on
   }
 }
@@ -30,11 +30,18 @@ fn distance_from_band(gong: Gong, prize: Prize, pattern: Pattern) -> F64 {
   max(F64(band.low) - level, level - F64(band.high))
 }
 
+pub fn Advice.pattern(self) -> Pattern? {
+  match self {
+    :feed(pattern) | :damp(pattern) => pattern
+    else => none
+  }
+}
+
 // The spots to mark on the gong.
 pub fn Advice.marks(self, gong: Gong) -> List<Spot> {
   match self {
     :feed(pattern) | :damp(pattern) => purest_spots(pattern)
-    :get_louder | :grab => [liveliest_spot(gong)]
+    :get_louder | :grab(_) => [liveliest_spot(gong)]
     :hold | :play_on => []
   }
 }
@@ -62,24 +69,26 @@ fn liveliest_spot(gong: Gong) -> Spot {
   lively_candidates.max_by(spot => gong.swing_at(spot)) else panic("there are candidates")
 }
 
-pub fn Advice.headline(self, prize: Prize) -> Text {
+pub fn Advice.headline(self) -> Text {
   match self {
     :feed(pattern) => "Feed {pattern.title}"
     :damp(pattern) => "Hush {pattern.title}"
     :hold => "The glass is ringing!"
     :get_louder => "Louder!"
-    :grab => "Grab the {prize.title.lower_ascii()}"
+    :grab(prize) => "Grab the {prize.title.lower_ascii()}"
     :play_on => "The gong is yours"
   }
 }
 
 pub fn Advice.detail(self) -> Text {
   match self {
-    :feed(pattern) => "Steer over a mark, and dive when it says ▲ {pattern.title} under her."
-    :damp(pattern) => "Steer over a mark, and dive when it says ▼ {pattern.title} under her."
+    :feed(pattern) =>
+      "Steer over a cross, and dive as the metal sinks: {pattern.title}'s tag shows ▲."
+    :damp(pattern) =>
+      "Steer over a cross, and dive as the metal rises: {pattern.title}'s tag shows ▼."
     :hold => "Hold that mixture for a moment."
     :get_louder => "The gong can't throw her that high yet. Feed any pattern."
-    :grab => "Bounce on the mark, then steer to the ring under the prize."
+    :grab(_) => "Bounce on the cross, then steer to the ring under the prize."
     :play_on => "Play it for as long as you like."
   }
 }

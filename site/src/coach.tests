@@ -22,7 +22,9 @@ fn obey(game: Game, prize: Prize) -> Controls {
   advice = advise(game, prize)
   flea = game.flea
   is_high_enough = flea.height > prize.height or (flea.climb > 0.0 and was_thrown_to(game, prize))
-  if advice == :grab and is_high_enough { return Controls { steering: :toward(prize.spot()) } }
+  if advice == :grab(prize) and is_high_enough {
+    return Controls { steering: :toward(prize.spot()) }
+  }
 
   marks = advice.marks(game.gong)
   mark = marks.min_by(spot => spot.distance_to(flea.spot)) else return Controls {}

@@ -17,7 +17,7 @@ pub view Acrobat(flea: Flea) {
   pose = pose_of(flea)
   facing = if flea.drift.x < -0.001 { -1 } else { 1 }
 
-  <g id="flea" data-pose={pose.name} transform="translate({at.x.to_fixed(1)} {at.y.to_fixed(1)})">
+  <g id="flea" data-pose={pose.name} transform={at.translation()}>
     if pose == :diving { <path class="rush" d="M-11 -50v-34M0 -62v-52M11 -50v-34"/> }
     <g transform="scale({facing} 1)">
       <g class="body {pose.name}">

@@ -51,7 +51,7 @@ fn polish_at(spot: Spot) -> F64 {
   band = (-((radius - 0.9) / 0.06).powi(6)).exp()
   dents = (spot.x * 52.0 + 2.0 * (spot.y * 19.0).sin()).sin()
     * (spot.y * 47.0 + 2.0 * (spot.x * 23.0).sin()).sin()
-  0.42 + sheen * min(radius * 5.0, 1.0) - 0.15 * band + 0.028 * dents
+  0.33 + sheen * min(radius * 5.0, 1.0) - 0.13 * band + 0.028 * dents
 }
 
 // What one wave is doing in this frame.
@@ -96,7 +96,7 @@ fn Grain.color(self, beats: [Beat]) -> Rgb {
   light = max(light, 0.0)
 
   // This is a weighted average of bronze and the colors that are glowing here.
-  var red = 30.0 + 290.0 * light, green = 14.0 + (140.0 + 90.0 * light) * light
+  var red = 26.0 + 275.0 * light, green = 14.0 + (155.0 + 85.0 * light) * light
   var blue = 8.0 + 150.0 * light * light, total = 1.0
   for i, beat in beats {
     glow = beat.glow * @shapes[i]

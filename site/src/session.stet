@@ -1,4 +1,5 @@
 // The game that's being played, and the loop that runs it.
+import ./coach { Advice, advise }
 import ./flea { tick }
 import ./game { Game }
 import ./input
@@ -14,6 +15,8 @@ pub var game = Game()
 
 // The prize that the meters are aiming for.
 pub live goal = Prize.all.first_where(prize => not @game.has(prize))
+
+pub live advice: Advice = if @goal is some(prize) { advise(@game, prize) } else { :play_on }
 
 pub fn play() { @phase = :playing }
 

@@ -1,9 +1,11 @@
 // The picture of the game, which also takes the pointer.
+import ./aim { Forecast, Marks, Shadow, Splash }
 import ./camera
 import ./flea_art { Acrobat }
 import ./gong_art { Engraving, MotionlessLines }
 import ./input
-import ./session
+import ./coach { Advice }
+import ./game { Game }
 import ./surface { Surface }
 
 // A finger has to be down to steer, so only a mouse or a pen dives by pressing here.
@@ -16,9 +18,9 @@ fn release(event: PointerEvent) {
   if not event.touch { input.set_pointer_diving(false) }
 }
 
-pub view Stage() {
+pub view Stage(game: Game, advice: Advice) {
   <div class="stage">
-    <Surface gong={session.game.gong}/>
+    <Surface gong={game.gong}/>
     <svg
       id="scene"
       viewBox="0 0 {camera.width} {camera.height}"
@@ -29,9 +31,13 @@ pub view Stage() {
       on.pointerup={release(event)}
       on.pointercancel={release(event)}
     >
-      <MotionlessLines gong={session.game.gong} featured={none}/>
-      <Engraving gong={session.game.gong}/>
-      <Acrobat flea={session.game.flea}/>
+      <MotionlessLines gong={game.gong} featured={advice.pattern()}/>
+      <Engraving gong={game.gong}/>
+      <Marks gong={game.gong} spots={advice.marks(game.gong)} pattern={advice.pattern()}/>
+      <Shadow game={game}/>
+      if game.last_landing is some(landing) { <Splash key={game.landings} landing={landing}/> }
+      <Forecast landing={game.forecast()} featured={advice.pattern()}/>
+      <Acrobat flea={game.flea}/>
     </svg>
   </div>
 }

@@ -1,0 +1,38 @@
+import test_tabs { becomes_true, css, wait }
+import ./page_helpers { dive, levels, place_of, start_game }
+
+with test_tabs
+
+test "the first advice is to feed Halo, at a cross on the center" {
+  tab = start_game()
+  expect tab.texts(css("#advice h2")) == ["Feed Halo"]
+  expect place_of(tab, ".mark") == Point { x: 500.0, y: 610.0 }
+  expect tab.texts(css(".tag text")) == ["▲14", "Halo"]
+  dive(tab)
+  expect tab.texts(css(".outcome")) == ["+14"]
+}
+
+test "a dive does what its tag said" {
+  (arrow, sign) = each(("▲", 1), ("▼", -1))
+  tab = start_game()
+  dive(tab)
+  wait(300ms)
+  expect becomes_true(5s, () => tab.has_text(css(".change"), arrow))
+  promised = tab.texts(css(".change"))[0].replace(arrow, "").to_int() else panic("not a number")
+  before = levels(tab)[0]
+  dive(tab)
+  expect tab.texts(css(".outcome")) == [if sign > 0 { "+{promised}" } else { "−{promised}" }]
+
+  // The level may also have faded by one in the meantime.
+  expect before + sign * promised - levels(tab)[0] is 0..=1
+}
+
+test "on Halo's ring its tag says still, and a dive there leaves it silent" {
+  tab = start_game()
+  tab.point_at(css("#scene"), 500.0 + 0.62 * 440.0, 610.0)
+  wait(1s)
+  expect place_of(tab, "#shadow").x.is_near(772.8, 1.0)
+  expect tab.texts(css(".name")) == ["Halo", "Seesaw"] and tab.texts(css(".change"))[0] == "still"
+  dive(tab)
+  expect levels(tab).map(level => level > 0) == [false, true, false, false]
+}

@@ -1,0 +1,11 @@
+#advice {
+  position: absolute;
+  inset: 0 0 auto;
+  padding: 1rem 1rem 2rem;
+  background: linear-gradient(#12070df0 45%, transparent);
+  text-align: center;
+  pointer-events: none;
+}
+
+h2 { font-size: clamp(1.2rem, 4vmin, 2.2rem) }
+p { margin: 0.15rem 0 0; color: #f4e3d0; font-size: clamp(0.8rem, 2vmin, 1.1rem) }

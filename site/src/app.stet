@@ -3,6 +3,7 @@ import ./banner { Banner }
 import ./input
 import ./meters { Meters }
 import ./session
+import ./shelf { Shelf }
 import ./stage { Stage }
 
 fn press_key(event: KeyEvent) {
@@ -13,12 +14,13 @@ fn press_key(event: KeyEvent) {
 view Page() {
   <main class="dark" on.keydown={press_key(event)} on.keyup={input.release_key(event)}>
     <div class="theater">
-      <Stage game={session.game} advice={session.advice}/>
+      <Stage game={session.game} goal={session.goal} advice={session.advice}/>
       <Banner advice={session.advice}/>
     </div>
     <aside>
       <h1>"Flea on a Gong"</h1>
       <Meters gong={session.game.gong} goal={session.goal}/>
+      <Shelf/>
       if session.phase != :playing {
         <button autofocus on.click={session.play()}>"Play"</button>
       }

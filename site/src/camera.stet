@@ -1,5 +1,6 @@
 // Where things in the game appear in the picture. There's no perspective, so whatever hangs over a
 // spot is drawn straight above it.
+import ./prizes { Prize }
 import ./spot { Spot }
 
 pub const width = 1000.0
@@ -22,6 +23,9 @@ pub fn project(spot: Spot, lift: F64 = 0.0) -> Point {
 pub fn spot_at(point: Point) -> Spot {
   Spot { x: (point.x - center.x) / across, y: (point.y - center.y) / deep }
 }
+
+// The rules measure the height of a prize to its foot, as they do the flea's.
+pub fn middle_of(prize: Prize) -> Point { project(prize.spot(), lift: prize.height + 0.06) }
 
 // The SVG transform that moves a drawing to this point.
 pub fn Point.translation(self) -> Text { "translate({@x.to_fixed(1)} {@y.to_fixed(1)})" }

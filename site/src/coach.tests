@@ -17,6 +17,11 @@ test "a pattern moves well at its marks, and at most one other does" (pattern: P
   }
 }
 
+test "the quietest mixture that frees a prize also throws her up to it" (prize: Prize) {
+  gong = gong_at(Pattern.all.map(pattern => prize.band(pattern).low))
+  expect throw_height(gong, liveliest_spot(gong)) > prize.height
+}
+
 // Does what the coach says, using only what the page shows.
 fn obey(game: Game, prize: Prize) -> Controls {
   advice = advise(game, prize)

@@ -9,7 +9,7 @@ pub const tick = 1.0 / F64(ticks_per_second)
 // She hops this high by herself, and the gong adds the rest.
 pub const own_hop = 0.26
 pub const highest_throw = 1.2
-const throw_per_swing = 0.45
+const throw_per_swing = 0.6
 
 const gravity = 1.6
 const dive_speed = 2.8

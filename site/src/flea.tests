@@ -36,7 +36,7 @@ test "a dive that's let go lands lightly" {
 
 test "she's thrown as high as the metal under her vibrates" {
   expect peak_of_throw(Gong {}, Spot {}).is_near(0.26, 0.01)
-  expect peak_of_throw(gong_at([80]), Spot {}).is_near(0.62, 0.01)
+  expect peak_of_throw(gong_at([80]), Spot {}).is_near(0.74, 0.01)
   expect peak_of_throw(gong_at([0, 100, 100, 100]), Spot {}).is_near(0.26, 0.01)
   expect peak_of_throw(gong_at([100, 100, 100, 100]), Spot { x: 0.8, y: 0.45 }).is_near(1.2, 0.01)
 }

@@ -1,6 +1,7 @@
 // What the player is holding: keys, the mouse or fingers.
 import ./camera { Point }
 import ./flea { Controls, Steering }
+import ./prizes { Prize }
 import ./spot { Spot }
 
 type Command = left | right | back | front | dive
@@ -52,7 +53,17 @@ pub fn release_key(event: KeyEvent) {
 
 pub fn point(event: PointerEvent) {
   scale = camera.width / event.width
-  @pointed_spot = camera.spot_at(Point { x: event.x * scale, y: event.y * scale }).limited_to(1.0)
+  @pointed_spot = spot_meant_by(Point { x: event.x * scale, y: event.y * scale })
+}
+
+// Someone who points at a prize means the spot that it hangs over.
+fn spot_meant_by(pointer: Point) -> Spot {
+  for prize in Prize.all {
+    middle = camera.middle_of(prize)
+    if (middle.x - pointer.x).hypot(middle.y - pointer.y) < 50.0 { return prize.spot() }
+  }
+
+  camera.spot_at(pointer).limited_to(1.0)
 }
 
 pub fn set_pointer_diving(is_diving: Bool) { @is_pointer_diving = is_diving }

@@ -1,5 +1,5 @@
 // Steps and questions that the page tests share.
-import test_tabs { BrowserTab, css, open_tab, wait }
+import test_tabs { BrowserTab, becomes_true, css, open_tab, wait }
 import ./camera { Point }
 
 pub fn start_game() -> BrowserTab {
@@ -29,4 +29,27 @@ pub fn dive(tab: BrowserTab) {
   tab.key_down("space")
   wait(350ms)
   tab.key_up("space")
+}
+
+pub fn advice(tab: BrowserTab) -> Text { tab.texts(css("#advice h2")).join("") }
+
+// Follows the coach's words and the tags until the next prize's glass has shattered.
+pub fn shatter_glass(tab: BrowserTab) {
+  for _ in 0..1500 {
+    if tab.count(css(".goal .glass")) == 0 { return }
+    if tab.count(css(".mark")) > 0 and is_time_to_dive(tab) { dive(tab) }
+    wait(200ms)
+  }
+
+  panic("the glass never shattered")
+}
+
+// Steers toward the first cross, and says whether she's over it with a good dive to make.
+fn is_time_to_dive(tab: BrowserTab) -> Bool {
+  mark = place_of(tab, ".mark:first-child")
+  shadow = place_of(tab, "#shadow")
+  arrow = if advice(tab).starts_with("Feed") { "▲" } else { "▼" }
+  promised = tab.texts(css(".featured .change")).join("").strip_prefix(arrow)?.to_int() else 0
+  tab.point_at(css("#scene"), mark.x, mark.y)
+  promised >= 7 and (shadow.x - mark.x).hypot(shadow.y - mark.y) < 25.0
 }

@@ -4,7 +4,7 @@ import ./gong { Gong }
 import ./patterns { Pattern }
 import ./spot { Spot }
 
-// The flea touches a prize when their centers are this close.
+// The flea touches a prize when she's this close to it.
 pub const touching_distance = 0.09
 
 // A pattern that isn't part of a mixture has to be at this level or under it.
@@ -15,7 +15,7 @@ pub table Prize | title: Str   | level: Int | x: F64 | y: F64 | height: F64 {
   sugar         | "Sugar cube" | 40         | -0.2   | -0.5   | 0.46
   cherry        | "Cherries"   | 50         | 0.68   | -0.3   | 0.52
   key           | "Key"        | 50         | -0.8   | -0.1   | 0.62
-  feather       | "Feather"    | 55         | 0.3    | 0.1    | 0.68
+  feather       | "Feather"    | 55         | 0.26   | -0.6   | 0.55
   gem           | "Sapphire"   | 60         | -0.52  | -0.35  | 0.8
   moon          | "Moon"       | 60         | 0.55   | 0.15   | 1.0
   crown         | "Crown"      | 70         | 0.0    | 0.0    | 1.12

@@ -12,11 +12,19 @@ pub type Phase = welcome | playing | paused
 
 pub var phase = Phase.welcome
 pub var game = Game()
+var chosen = Prize.sugar
 
-// The prize that the meters are aiming for.
-pub live goal = Prize.all.first_where(prize => not @game.has(prize))
+// The prize that the meters are aiming for. Once the chosen one is won, it's the easiest that's
+// left.
+pub live goal: Prize? = if @game.has(@chosen) {
+  Prize.all.first_where(prize => not @game.has(prize))
+} else {
+  @chosen
+}
 
 pub live advice: Advice = if @goal is some(prize) { advise(@game, prize) } else { :play_on }
+
+pub fn choose(prize: Prize) { @chosen = prize }
 
 pub fn play() { @phase = :playing }
 

@@ -6,6 +6,8 @@ import ./gong_art { Engraving, MotionlessLines }
 import ./input
 import ./coach { Advice }
 import ./game { Game }
+import ./prize_art { HangingPrize, PrizeRing }
+import ./prizes { Prize }
 import ./surface { Surface }
 
 // A finger has to be down to steer, so only a mouse or a pen dives by pressing here.
@@ -18,7 +20,7 @@ fn release(event: PointerEvent) {
   if not event.touch { input.set_pointer_diving(false) }
 }
 
-pub view Stage(game: Game, advice: Advice) {
+pub view Stage(game: Game, goal: Prize?, advice: Advice) {
   <div class="stage">
     <Surface gong={game.gong}/>
     <svg
@@ -34,6 +36,10 @@ pub view Stage(game: Game, advice: Advice) {
       <MotionlessLines gong={game.gong} featured={advice.pattern()}/>
       <Engraving gong={game.gong}/>
       <Marks gong={game.gong} spots={advice.marks(game.gong)} pattern={advice.pattern()}/>
+      for prize in Prize.all {
+        if game.stage(prize) == :bare { <PrizeRing prize={prize} gong={game.gong}/> }
+        <HangingPrize prize={prize} stage={game.stage(prize)} is_goal={prize == goal}/>
+      }
       <Shadow game={game}/>
       if game.last_landing is some(landing) { <Splash key={game.landings} landing={landing}/> }
       <Forecast landing={game.forecast()} featured={advice.pattern()}/>

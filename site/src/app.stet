@@ -4,7 +4,11 @@ import ./input
 import ./meters { Meters }
 import ./session
 import ./shelf { Shelf }
+import ./speaker { Speaker, WebAudio }
 import ./stage { Stage }
+import ./toolbar { Toolbar }
+
+with Speaker = WebAudio {}
 
 fn press_key(event: KeyEvent) {
   if event.ctrl or event.meta or event.alt { return }
@@ -21,6 +25,7 @@ view Page() {
       <h1>"Flea on a Gong"</h1>
       <Meters gong={session.game.gong} goal={session.goal}/>
       <Shelf/>
+      <Toolbar/>
       if session.phase != :playing {
         <button autofocus on.click={session.play()}>"Play"</button>
       }

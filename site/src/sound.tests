@@ -1,0 +1,60 @@
+import test_tabs { BrowserTab, css, wait }
+import ./page_helpers { dive, levels, start_game }
+import ./tones { Tone }
+
+type FakeSpeaker {}
+
+FakeSpeaker is Speaker {
+  fn play(self, _tones: [Tone]) {}
+  fn hush(self) {}
+}
+
+with test_tabs, Speaker = FakeSpeaker {}
+
+fn last_heard() -> List<Int> {
+  call = Speaker.play.calls.last() else panic("nothing was played")
+  call.args.tones.map(tone => (100.0 * tone.body).round().to_int_clamped())
+}
+
+test "in every frame, the speaker plays the levels that the meters show" {
+  tab = start_game()
+  tab.point_at(css("#scene"), 860.0, 660.0)
+  wait(900ms)
+  tab.key_down("space")
+  for _ in 0..15 {
+    wait(100ms)
+    shown = levels(tab)
+    expect last_heard() == shown
+  }
+
+  expect last_heard().all(level => level > 0)
+}
+
+test "turning the sound off hushes it, and is remembered" {
+  tab = start_game()
+  dive(tab)
+  hushes = Speaker.hush.calls.size
+  tab.click("Sound")
+  expect Speaker.hush.calls.size > hushes
+
+  plays = Speaker.play.calls.size
+
+  // A page pauses as it unloads, when it can no longer reach a test's fake, so this pauses it
+  // first. app.tests reloads in the middle of play, with the real speaker.
+  tab.hide()
+  tab.show()
+  tab.reload()
+  tab.click("Play")
+  dive(tab)
+  expect Speaker.play.calls.size == plays
+  tab.click("Sound")
+  expect Speaker.play.calls.size > plays and last_heard() == levels(tab)
+}
+
+test "a hidden tab falls silent" {
+  tab = start_game()
+  dive(tab)
+  hushes = Speaker.hush.calls.size
+  tab.hide()
+  expect Speaker.hush.calls.size == hushes + 1
+}

@@ -35,5 +35,22 @@ aside {
   background: #190d13;
 }
 
-h1, h2 { margin: 0; color: var(--gold) }
+h1, h2 { margin: 0; color: var(--gold); font-family: var(--font-heading) }
 h1 { font-size: 1.75rem }
+
+.toolbar { display: flex; gap: 0.4rem }
+.toolbar button { flex: auto }
+
+.call-to-play {
+  height: auto;
+  padding: 0.7rem 2.6rem;
+  border: 2px solid var(--gold);
+  border-radius: 2rem;
+  background: #8f1733;
+  box-shadow: 0 6px 24px #000a;
+  color: #fff3e0;
+  font: 700 1.4rem var(--font-heading);
+}
+
+.call-to-play:hover { background: #b01f41 }
+.theater > .call-to-play { position: absolute; bottom: 13%; left: 50%; translate: -50% }

@@ -1,5 +1,6 @@
 // Flea on a Gong: the page's layout and its keys.
 import ./banner { Banner }
+import ./help { Help }
 import ./input
 import ./meters { Meters }
 import ./session
@@ -12,23 +13,34 @@ with Speaker = WebAudio {}
 
 fn press_key(event: KeyEvent) {
   if event.ctrl or event.meta or event.alt { return }
-  if session.phase == :playing { input.press_key(event) }
+  if event.key is "p" | "P" | "Escape" {
+    if not event.repeat { toggle_pause() }
+  } else if session.phase == :playing {
+    input.press_key(event)
+  }
+}
+
+fn toggle_pause() {
+  if session.phase == :paused { session.play() } else { session.pause() }
 }
 
 view Page() {
   <main class="dark" on.keydown={press_key(event)} on.keyup={input.release_key(event)}>
     <div class="theater">
       <Stage game={session.game} goal={session.goal} advice={session.advice}/>
-      <Banner advice={session.advice}/>
+      <Banner/>
+      if session.phase != :playing {
+        <button class="call-to-play" autofocus on.click={session.play()}>
+          if session.phase == :paused { "Resume" } else { "Play" }
+        </button>
+      }
     </div>
     <aside>
       <h1>"Flea on a Gong"</h1>
       <Meters gong={session.game.gong} goal={session.goal}/>
       <Shelf/>
       <Toolbar/>
-      if session.phase != :playing {
-        <button autofocus on.click={session.play()}>"Play"</button>
-      }
+      <Help/>
     </aside>
   </main>
 }

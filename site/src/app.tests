@@ -1,5 +1,5 @@
-import test_tabs { css, open_tab }
-import ./page_helpers { dive, levels, start_game }
+import test_tabs { css, open_tab, wait }
+import ./page_helpers { advice, dive, levels, place_of, start_game }
 
 with test_tabs
 
@@ -19,4 +19,50 @@ test "a reload in the middle of play starts afresh, with the sound as it was" {
   expect tab.attribute("Sound", "aria-pressed") == "{is_on}"
   tab.click("Play")
   expect levels(tab) == [0, 0, 0, 0]
+}
+
+test "a pause freezes the flea and the metal" {
+  tab = start_game()
+  dive(tab)
+  if each(true, false) { tab.press("p") } else { tab.click("Pause") }
+  frozen = (place_of(tab, "#flea"), tab.attribute(css(".rim"), "d"))
+  tab.press("left")
+  wait(1m)
+  expect advice(tab) == "Paused" and levels(tab) == [14, 0, 0, 0]
+  expect (place_of(tab, "#flea"), tab.attribute(css(".rim"), "d")) == frozen
+
+  tab.press("p")
+  wait(500ms)
+  expect place_of(tab, "#flea") != frozen.0 and tab.attribute(css(".rim"), "d") != frozen.1
+}
+
+test "letting go of Space after pausing in a dive doesn't press Resume" {
+  tab = start_game()
+  tab.key_down("space")
+  tab.press("p")
+  tab.key_repeat("space")
+  tab.key_up("space")
+  expect advice(tab) == "Paused"
+}
+
+test "Space dives, and doesn't press the button that was last clicked" {
+  tab = start_game()
+  tab.click("Sound")
+  dive(tab)
+  expect levels(tab)[0] > 5 and tab.attribute("Sound", "aria-pressed") == "false"
+}
+
+test "starting over asks first" {
+  tab = start_game()
+  dive(tab)
+  tab.click("Go for the moon")
+  tab.click("Start over")
+  tab.click("Cancel")
+  expect levels(tab) == [14, 0, 0, 0] and tab.is_visible("Resume")
+
+  tab.click("Start over")
+  tab.click("Yes, start over")
+  expect levels(tab) == [0, 0, 0, 0] and tab.texts(css("#next")) == ["Next: Sugar cube"]
+  dive(tab)
+  expect levels(tab)[0] > 5
 }

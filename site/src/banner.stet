@@ -1,10 +1,22 @@
-// The coach's advice, above the stage.
-import ./coach { Advice }
+// The words above the stage: a welcome, the coach's advice, or applause.
 import ./colors { color_of }
+import ./session
 
-pub view Banner(advice: Advice) {
+pub view Banner() {
   <div id="advice" role="status">
-    <h2 style.color={advice.pattern().map(color_of)}>{advice.headline()}</h2>
-    <p>{advice.detail()}</p>
+    match session.phase {
+      :welcome => {
+        <h2>"One flea. One enormous gong."</h2>
+        <p>"Bounce it from a whisper to a roar, shatter the glass, and take all seven prizes."</p>
+      }
+      :paused => {
+        <h2>"Paused"</h2>
+        <p>"The gong will ring on from where it stopped."</p>
+      }
+      :playing => {
+        <h2 style.color={session.advice.pattern().map(color_of)}>{session.advice.headline()}</h2>
+        <p>{session.advice.detail()}</p>
+      }
+    }
   </div>
 }

@@ -1,4 +1,4 @@
-import test_tabs { becomes_true, css, wait }
+import test_tabs { css, wait }
 import ./page_helpers { levels, place_of, start_game }
 
 with test_tabs
@@ -34,7 +34,7 @@ test "a key that was down when the tab was hidden doesn't stick" {
   wait(300ms)
   tab.hide()
   tab.show()
-  tab.click("Play")
+  tab.click("Resume")
   wait(2s)
   expect 510.0 < place_of(tab, "#flea").x < 640.0
 }

@@ -26,11 +26,19 @@ pub live advice: Advice = if @goal is some(prize) { advise(@game, prize) } else 
 
 pub fn choose(prize: Prize) { @chosen = prize }
 
-pub fn play() { @phase = :playing }
+pub fn play() {
+  input.release_all()
+  @phase = :playing
+}
+
+pub fn start_over() {
+  @game = Game()
+  @chosen = :sugar
+  play()
+}
 
 pub fn pause() {
   if @phase == :playing { @phase = :paused }
-  input.release_all()
 }
 
 task run_game {

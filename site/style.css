@@ -35,6 +35,7 @@ aside {
   background: #190d13;
 }
 
+header { display: flex; align-items: baseline; justify-content: space-between }
 h1, h2 { margin: 0; color: var(--gold); font-family: var(--font-heading) }
 h1 { font-size: 1.75rem }
 

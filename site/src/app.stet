@@ -1,5 +1,7 @@
 // Flea on a Gong: the page's layout and its keys.
 import ./banner { Banner }
+import ./clock
+import ./finale { Finale }
 import ./help { Help }
 import ./input
 import ./meters { Meters }
@@ -29,6 +31,7 @@ view Page() {
     <div class="theater">
       <Stage game={session.game} goal={session.goal} advice={session.advice}/>
       <Banner/>
+      if session.game.is_won() { <Finale/> }
       if session.phase != :playing {
         <button class="call-to-play" autofocus on.click={session.play()}>
           if session.phase == :paused { "Resume" } else { "Play" }
@@ -36,7 +39,10 @@ view Page() {
       }
     </div>
     <aside>
-      <h1>"Flea on a Gong"</h1>
+      <header>
+        <h1>"Flea on a Gong"</h1>
+        <span role="timer" class="muted number">{clock.format(session.game.seconds())}</span>
+      </header>
       <Meters gong={session.game.gong} goal={session.goal}/>
       <Shelf/>
       <Toolbar/>

@@ -76,7 +76,7 @@ pub fn Advice.headline(self) -> Text {
     :hold => "The glass is ringing!"
     :get_louder => "Louder!"
     :grab(prize) => "Grab the {prize.title.lower_ascii()}"
-    :play_on => "The gong is yours"
+    :play_on => "Bravo!"
   }
 }
 
@@ -89,6 +89,6 @@ pub fn Advice.detail(self) -> Text {
     :hold => "Hold that mixture for a moment."
     :get_louder => "The gong can't throw her that high yet. Feed any pattern."
     :grab(_) => "Bounce on the cross, then steer to the ring under the prize."
-    :play_on => "Play it for as long as you like."
+    :play_on => "The gong is yours. Play it for as long as you like."
   }
 }

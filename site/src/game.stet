@@ -1,4 +1,5 @@
 // One game: the gong, the flea and the prizes, moved on a tick at a time.
+import json { Json }
 import ./flea { Controls, Flea, tick, ticks_per_second }
 import ./gong { Gong }
 import ./patterns { Pattern }
@@ -26,6 +27,32 @@ pub fn Game.new() -> Game {
   claim every prize: Prize { result.stage(prize) == :in_glass(0) }
 
   Game {}
+}
+
+// The part of a game that outlasts a reload. The gong begins again from silence.
+pub data Progress { collected: List<Prize> = [], seconds: u32 = 0 }
+pub Progress is Json
+
+pub fn Game.progress(self) -> Progress {
+  claim every prize: Prize { result.collected.has(prize) == @has(prize) }
+
+  Progress {
+    collected: Prize.all.filter(prize => @has(prize)),
+    seconds: u32.of(@seconds()) else u32.max_value(),
+  }
+}
+
+pub fn Game.resume(progress: Progress) -> Game {
+  claim every prize: Prize {
+    result.stage(prize) == if progress.collected.has(prize) { :collected } else { :in_glass(0) }
+  }
+
+  var game = Game { ticks: Int(progress.seconds) * ticks_per_second }
+  for prize in Prize.all {
+    if progress.collected.has(prize) { game.stages[Int(prize)] = :collected }
+  }
+
+  game
 }
 
 pub fn Game.stage(self, prize: Prize) -> Stage { @stages[Int(prize)] }

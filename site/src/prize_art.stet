@@ -6,6 +6,15 @@ import ./prizes { Prize, Stage, touching_distance }
 import ./trinkets { Trinket }
 
 pub view HangingPrize(prize: Prize, stage: Stage, is_goal: Bool) {
+  // A prize from an earlier visit isn't celebrated again.
+  var was_seen_hanging = false
+
+  task notice_hanging {
+    run while stage != :collected
+
+    @was_seen_hanging = true
+  }
+
   <g
     class="prize"
     class.goal={is_goal}
@@ -27,6 +36,7 @@ pub view HangingPrize(prize: Prize, stage: Stage, is_goal: Bool) {
         <Trinket prize={prize}/>
         <Burst piece="M0 -7L4 5L-4 3Z" color="#d9f4ff"/>
       }
+      :collected if not @was_seen_hanging => {}
       :collected => {
         <g class="taken"><Trinket prize={prize}/></g>
         <Burst piece="M0 -9L2 -2L9 0L2 2L0 9L-2 2L-9 0L-2 -2Z" color="#ffd583"/>

@@ -1,4 +1,5 @@
 // The prizes. Each hangs in a glass globe, which only its own mixture of patterns can shatter.
+import json { Json }
 import ./flea { Flea }
 import ./gong { Gong }
 import ./patterns { Pattern }
@@ -20,6 +21,8 @@ pub table Prize | title: Str   | level: Int | x: F64 | y: F64 | height: F64 {
   moon          | "Moon"       | 60         | 0.55   | 0.15   | 1.0
   crown         | "Crown"      | 70         | 0.0    | 0.0    | 1.12
 }
+
+pub Prize is Json
 
 pub fn Prize.spot(self) -> Spot { Spot { x: @x, y: @y } }
 

@@ -4,6 +4,7 @@ import ./flea { tick }
 import ./game { Game }
 import ./input
 import ./prizes { Prize }
+import ./saved
 
 // After a stall, the game skips no further ahead than this many seconds.
 const longest_frame = 0.1
@@ -11,7 +12,7 @@ const longest_frame = 0.1
 pub type Phase = welcome | playing | paused
 
 pub var phase = Phase.welcome
-pub var game = Game()
+pub var game = Game.resume(saved.progress)
 var chosen = Prize.sugar
 
 // The prize that the meters are aiming for. Once the chosen one is won, it's the easiest that's
@@ -54,6 +55,15 @@ task run_game {
       seconds_owed -= tick
     }
   }
+}
+
+live progress = @game.progress()
+
+task save {
+  run while @phase == :playing
+  restart on @progress
+
+  if @game.is_won() { saved.keep_win(@progress.seconds) } else { saved.keep_progress(@progress) }
 }
 
 // A key that's let go in another window is never reported, so leaving this one pauses the game.

@@ -55,3 +55,18 @@ h1 { font-size: 1.75rem }
 
 .call-to-play:hover { background: #b01f41 }
 .theater > .call-to-play { position: absolute; bottom: 13%; left: 50%; translate: -50% }
+
+/* An upright screen has the panel under the stage. */
+@media (max-aspect-ratio: 1) {
+  main { grid-template: auto minmax(0, 1fr) / minmax(0, 1fr) }
+  .theater { grid-template-columns: min(100%, 64dvh); padding-top: 2rem }
+  aside { border: 0 }
+}
+
+/* On a phone, the meters and the dive button have to fit without scrolling. */
+@media (max-width: 600px), (max-height: 500px) {
+  :root { --panel-width: 19rem }
+  aside { gap: 0.7rem; padding: 0.6rem 1rem }
+  aside > header { order: 1 }
+  .call-to-play { padding: 0.45rem 1.8rem; font-size: 1.1rem }
+}

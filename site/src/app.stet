@@ -1,6 +1,7 @@
 // Flea on a Gong: the page's layout and its keys.
 import ./banner { Banner }
 import ./clock
+import ./dive_button { DiveButton }
 import ./finale { Finale }
 import ./help { Help }
 import ./input
@@ -44,6 +45,7 @@ view Page() {
         <span role="timer" class="muted number">{clock.format(session.game.seconds())}</span>
       </header>
       <Meters gong={session.game.gong} goal={session.goal}/>
+      <DiveButton/>
       <Shelf/>
       <Toolbar/>
       <Help/>

@@ -11,6 +11,7 @@ pub view Help() {
       <kbd>"P"</kbd>
       " pauses."
     </p>
+    <p class="for-touch"><b>"Steer"</b> " by touching the gong where she should land."</p>
     <p>
       <b>"Sinking metal glows."</b>
       " Land on a pattern's glow to feed it, or on its rising metal to hush it. Longer dives hit harder."

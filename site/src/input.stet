@@ -18,11 +18,11 @@ table command_of(code: Str) -> Command? {
 
 var held_keys = Set<Text>()
 var pointed_spot: Spot? = none
-var is_pointer_diving = false
+var diving_pointers = Set<Int>()
 
 pub live controls = Controls {
   steering: steering(),
-  holds_dive: @is_pointer_diving or is_held(:dive),
+  holds_dive: @diving_pointers.size > 0 or is_held(:dive),
 }
 
 fn steering() -> Steering {
@@ -66,10 +66,12 @@ fn spot_meant_by(pointer: Point) -> Spot {
   camera.spot_at(pointer).limited_to(1.0)
 }
 
-pub fn set_pointer_diving(is_diving: Bool) { @is_pointer_diving = is_diving }
+pub fn begin_dive(event: PointerEvent) { @diving_pointers.add(event.id) }
+
+pub fn end_dive(event: PointerEvent) { @diving_pointers.swap_remove(event.id) }
 
 pub fn release_all() {
   @held_keys.clear()
   @pointed_spot = none
-  @is_pointer_diving = false
+  @diving_pointers.clear()
 }

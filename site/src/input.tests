@@ -1,4 +1,4 @@
-import test_tabs { css, wait }
+import test_tabs { BrowserTab, css, open_blank_tab, wait }
 import ./page_helpers { levels, place_of, start_game }
 
 with test_tabs
@@ -46,4 +46,42 @@ test "the mouse button dives" {
   wait(350ms)
   tab.pointer_up()
   expect levels(tab) == [14, 0, 0, 0]
+}
+
+fn start_on_phone(width: Int, height: Int) -> BrowserTab {
+  tab = open_blank_tab()
+  tab.add_touch_screen()
+  tab.resize(width, height)
+  tab.visit("/")
+  tab.set_frame_rate(10)
+  tab.tap("Play")
+  tab
+}
+
+test "a finger on the gong only steers, and a second one on the button dives" {
+  tab = start_on_phone(390, 740)
+  tab.finger_down(css("#scene"), 773.0, 610.0)
+  wait(1s)
+  expect place_of(tab, "#flea").x.is_near(773.0, 4.0) and levels(tab) == [0, 0, 0, 0]
+  tab.finger_down("Hold to dive", 40.0, 20.0, finger: 2)
+  tab.finger_up()
+  wait(350ms)
+  expect levels(tab)[1] >= 3
+}
+
+test "an interrupted touch lets go of the dive button" {
+  tab = start_on_phone(390, 740)
+  tab.finger_down("Hold to dive", 40.0, 20.0)
+  expect tab.count(css(".held")) == 1
+  tab.cancel_touch()
+  expect tab.count(css(".held")) == 0
+}
+
+test "a phone shows the stage, the meters and the dive button without scrolling" {
+  (width, height) = each((360, 640), (390, 740), (740, 360))
+  tab = start_on_phone(width, height)
+  expect not tab.overflows_horizontally(css("html, aside"))
+  for box in tab.bounding_boxes(css("#scene, .meter")) + [tab.bounding_box("Hold to dive")] {
+    expect box.y >= -0.5 and box.y + box.height <= F64(height) + 0.5
+  }
 }

@@ -19,3 +19,9 @@ svg { grid-area: diagram; align-self: center; width: 100%; fill: none; stroke: c
 .track { grid-area: track; position: relative; height: 0.6rem; border-radius: 3px; background: #ffffff14 }
 .fill { height: 100%; border-radius: 3px; background: currentColor }
 .band { position: absolute; inset-block: -3px; border: 1.5px solid #fff3e0b0; border-radius: 4px }
+
+@media (max-width: 600px), (max-height: 700px) {
+  section { gap: 0.45rem }
+  h2 { font-size: 1rem }
+  .meter { grid-template-columns: 2rem auto 1fr auto; row-gap: 0.15rem }
+}

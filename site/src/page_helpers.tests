@@ -17,8 +17,6 @@ pub fn place_of(tab: BrowserTab, selector: Str) -> Point {
   Point { x, y }
 }
 
-pub fn is_diving(tab: BrowserTab) -> Bool { tab.attribute(css("#flea"), "data-pose") == "diving" }
-
 // The meters' numbers for Halo, Seesaw, Clover and Star.
 pub fn levels(tab: BrowserTab) -> List<Int> {
   tab.texts(css(".meter .level")).map(text => text.to_int() else panic("a level is a number"))

@@ -13,11 +13,7 @@ import ./surface { Surface }
 // A finger has to be down to steer, so only a mouse or a pen dives by pressing here.
 fn press(event: PointerEvent) {
   input.point(event)
-  if event.button == 0 and not event.touch { input.set_pointer_diving(true) }
-}
-
-fn release(event: PointerEvent) {
-  if not event.touch { input.set_pointer_diving(false) }
+  if event.button == 0 and not event.touch { input.begin_dive(event) }
 }
 
 pub view Stage(game: Game, goal: Prize?, advice: Advice) {
@@ -30,8 +26,9 @@ pub view Stage(game: Game, goal: Prize?, advice: Advice) {
       aria-label="A flea above a huge gong"
       on.pointermove={input.point(event)}
       on.pointerdown={press(event)}
-      on.pointerup={release(event)}
-      on.pointercancel={release(event)}
+      on.pointerup={input.end_dive(event)}
+      on.pointercancel={input.end_dive(event)}
+      on.contextmenu.prevent={}
     >
       <MotionlessLines gong={game.gong} featured={advice.pattern()}/>
       <Engraving gong={game.gong}/>

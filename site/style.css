@@ -54,7 +54,6 @@ h1 { font-size: 1.75rem }
 }
 
 .call-to-play:hover { background: #b01f41 }
-.theater > .call-to-play { position: absolute; bottom: 13%; left: 50%; translate: -50% }
 
 /* An upright screen has the panel under the stage. */
 @media (max-aspect-ratio: 1) {

@@ -6,13 +6,13 @@
 
 text { text-anchor: middle; font-weight: 700 }
 
-.tag { opacity: 0.8 }
-.tag rect { fill: #190d13e8 }
+.tag { opacity: 0.88 }
+.tag rect { fill: #190d13; stroke: #190d13; stroke-width: 2 }
 .tag text { fill: currentColor }
 .tag.feeds rect { fill: currentColor }
 .tag.feeds text { fill: #190d13 }
 .tag.featured { opacity: 1 }
-.tag.featured rect { stroke: white; stroke-width: 2 }
+.tag.featured rect { stroke: white; stroke-width: 3 }
 .change { font-size: 17px }
 .name { font-size: 11.5px }
 

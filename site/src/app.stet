@@ -5,6 +5,7 @@ import ./dive_button { DiveButton }
 import ./finale { Finale }
 import ./help { Help }
 import ./input
+import ./lights { Lights }
 import ./meters { Meters }
 import ./session
 import ./shelf { Shelf }
@@ -29,16 +30,7 @@ fn toggle_pause() {
 
 view Page() {
   <main class="dark" on.keydown={press_key(event)} on.keyup={input.release_key(event)}>
-    <div class="theater">
-      <Stage game={session.game} goal={session.goal} advice={session.advice}/>
-      <Banner/>
-      if session.game.is_won() { <Finale/> }
-      if session.phase != :playing {
-        <button class="call-to-play" autofocus on.click={session.play()}>
-          if session.phase == :paused { "Resume" } else { "Play" }
-        </button>
-      }
-    </div>
+    <Theater/>
     <aside>
       <header>
         <h1>"Flea on a Gong"</h1>
@@ -51,4 +43,24 @@ view Page() {
       <Help/>
     </aside>
   </main>
+}
+
+view Theater() {
+  <div class="theater">
+    <Lights gong={session.game.gong}/>
+    <Stage
+      game={session.game}
+      goal={session.goal}
+      advice={session.advice}
+      shows_aids={session.phase == :playing}
+    >
+      if session.phase != :playing {
+        <button class="call-to-play" autofocus on.click={session.play()}>
+          if session.phase == :paused { "Resume" } else { "Play" }
+        </button>
+      }
+    </Stage>
+    <Banner/>
+    if session.game.is_won() { <Finale/> }
+  </div>
 }

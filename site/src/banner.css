@@ -2,7 +2,9 @@
   position: absolute;
   inset: 0 0 auto;
   padding: 1rem 1rem 2rem;
-  background: linear-gradient(#12070df0 45%, transparent);
+  background: linear-gradient(#12070d90, transparent);
+  text-shadow: 0 0 6px #12070d, 0 0 12px #12070d;
+  text-wrap: balance;
   text-align: center;
   pointer-events: none;
 }

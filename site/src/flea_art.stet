@@ -21,6 +21,7 @@ pub view Acrobat(flea: Flea) {
     if pose == :diving { <path class="rush" d="M-11 -50v-34M0 -62v-52M11 -50v-34"/> }
     <g transform="scale({facing} 1)">
       <g class="body {pose.name}">
+        <path class="limbs outline" d={pose.legs}/>
         <path class="limbs" d={pose.legs}/>
         <ellipse
           cx="-5"

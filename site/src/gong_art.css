@@ -5,5 +5,10 @@ path { fill: none; stroke-linejoin: round; stroke-linecap: round }
 .rim { stroke: #c08638; stroke-width: 8 }
 .rim-glint { stroke: #ffe3a3; stroke-width: 2; opacity: 0.75 }
 
-.lines { stroke-width: 2; stroke-dasharray: 6 16; opacity: 0.7; transition: 0.3s }
+.rope { stroke: #7d1a2c; stroke-width: 7 }
+.rope.twist { stroke: #c2384c; stroke-width: 4; stroke-dasharray: 4 9 }
+.eyelet { fill: none; stroke: #e9b865; stroke-width: 3.5 }
+
+.lines { stroke-width: 2.5; stroke-dasharray: 6 16; opacity: 0.9; transition: 0.3s }
+.line-bed { stroke: #1b0a0550; stroke-width: 5 }
 .lines.featured { stroke-width: 5; opacity: 1 }

@@ -15,7 +15,7 @@ const pixel_size = camera.width / F64(columns)
 // A short step toward the lamp, over which slopes are measured.
 const toward_lamp = Spot { x: -0.0006, y: -0.0008 }
 
-// What never changes about one pixel's worth of metal. The arrays have an item for each pattern.
+// What never changes about one pixel's worth of metal. The lists have an item for each pattern.
 data Grain { row: F64, polish: F64, shapes: List<F64>, slopes: List<F64> }
 
 // Each column's grains run from the back of the gong to the front.
@@ -101,8 +101,8 @@ fn Grain.color(self, beats: [Beat]) -> Rgb {
   for i, beat in beats {
     glow = beat.glow * @shapes[i]
     if glow <= 0.0 { continue }
-    weight = 3.2 * glow * glow
-    shine = weight * (0.62 + 0.7 * light)
+    weight = 11.0 * glow * glow
+    shine = weight * (0.5 + 0.8 * light + 0.3 * glow + 0.2 * contour(glow))
     red += shine * beat.color.red
     green += shine * beat.color.green
     blue += shine * beat.color.blue
@@ -110,6 +110,13 @@ fn Grain.color(self, beats: [Beat]) -> Rgb {
   }
 
   Rgb { red: red / total, green: green / total, blue: blue / total }
+}
+
+// Bright bands at even steps of the glow, which spread and shrink like a map's contour lines.
+fn contour(glow: F64) -> F64 {
+  steps = 7.0 * glow
+  nearness = (2.0 * (steps - steps.floor()) - 1.0).abs()
+  nearness * nearness * nearness
 }
 
 fn put(edit pixels: [u8], index: Int, color: Rgb) {

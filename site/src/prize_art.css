@@ -1,7 +1,7 @@
-.prize { opacity: 0.7; transition: opacity 0.4s }
+.prize { opacity: 0.8; transition: opacity 0.4s }
 .prize.goal, .prize:has(.piece) { opacity: 1 }
 
-.thread { stroke: #e8c48a55; stroke-width: 1.2 }
+.thread { stroke: #e8c48a38; stroke-width: 1.2 }
 .glass { fill: #bfe8ff18; stroke: #d9f4ff70; stroke-width: 1.5 }
 .goal .glass { fill: #ffe9b826; stroke: var(--gold); stroke-width: 3 }
 .gleam { fill: none; stroke: #fffb; stroke-width: 3; stroke-linecap: round }

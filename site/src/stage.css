@@ -5,3 +5,6 @@ svg { position: relative; display: block; width: 100%; overflow: visible; touch-
 
 /* Pieces come and go, and a press on one that has gone would never be let go. */
 svg :global(*) { pointer-events: none }
+
+/* The button is on the gong's center, which leaves the mouse just where the first dive should be. */
+.stage > :global(button) { position: absolute; top: 71%; left: 50%; translate: -50% -50% }

@@ -2,7 +2,7 @@
 import ./aim { Forecast, Marks, Shadow, Splash }
 import ./camera
 import ./flea_art { Acrobat }
-import ./gong_art { Engraving, MotionlessLines }
+import ./gong_art { Engraving, MotionlessLines, Ropes }
 import ./input
 import ./coach { Advice }
 import ./game { Game }
@@ -16,7 +16,7 @@ fn press(event: PointerEvent) {
   if event.button == 0 and not event.touch { input.begin_dive(event) }
 }
 
-pub view Stage(game: Game, goal: Prize?, advice: Advice) {
+pub view Stage(game: Game, goal: Prize?, advice: Advice, shows_aids: Bool, children: view()) {
   <div class="stage">
     <Surface gong={game.gong}/>
     <svg
@@ -32,15 +32,21 @@ pub view Stage(game: Game, goal: Prize?, advice: Advice) {
     >
       <MotionlessLines gong={game.gong} featured={advice.pattern()}/>
       <Engraving gong={game.gong}/>
-      <Marks gong={game.gong} spots={advice.marks(game.gong)} pattern={advice.pattern()}/>
+      <Ropes gong={game.gong}/>
+      if shows_aids {
+        <Marks gong={game.gong} spots={advice.marks(game.gong)} pattern={advice.pattern()}/>
+      }
       for prize in Prize.all {
         if game.stage(prize) == :bare { <PrizeRing prize={prize} gong={game.gong}/> }
         <HangingPrize prize={prize} stage={game.stage(prize)} is_goal={prize == goal}/>
       }
       <Shadow game={game}/>
       if game.last_landing is some(landing) { <Splash key={game.landings} landing={landing}/> }
-      <Forecast landing={game.forecast()} featured={advice.pattern()}/>
+      if shows_aids {
+        <Forecast landing={game.forecast()} featured={advice.pattern()}/>
+      }
       <Acrobat flea={game.flea}/>
     </svg>
+    children()
   </div>
 }

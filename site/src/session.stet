@@ -15,12 +15,19 @@ pub var phase = Phase.welcome
 pub var game = Game.resume(saved.progress)
 var chosen = Prize.sugar
 
-// The prize that the meters are aiming for. Once the chosen one is won, it's the easiest that's
+// The prize that the player is going for. Once the chosen one is won, it's the easiest that's
 // left.
 pub live goal: Prize? = if @game.has(@chosen) {
   Prize.all.first_where(prize => not @game.has(prize))
 } else {
   @chosen
+}
+
+// Once its glass is broken, a prize needs height and no particular mixture.
+pub live goal_in_glass: Prize? = if @goal is some(prize) and @game.stage(prize) is :in_glass(_) {
+  prize
+} else {
+  none
 }
 
 pub live advice: Advice = if @goal is some(prize) { advise(@game, prize) } else { :play_on }

@@ -9,6 +9,7 @@ test "the right mixture frees a prize, and touching it collects it once" {
   expect tab.count(css(".glass")) == 7
   shatter_glass(tab)
   expect levels(tab)[0] >= 40 and tab.count(css(".glass")) == 6
+  expect tab.count(css(".need, .band")) == 0
   wait(3s)
   expect tab.texts(css("#count")) == ["0 of 7 prizes"] and advice(tab) == "Grab the sugar cube"
 

@@ -1,4 +1,5 @@
 // The prizes that have been won, and buttons to choose which to go for next.
+import widgets/tooltips
 import ./prizes { Prize }
 import ./session
 import ./trinkets { Trinket }
@@ -21,6 +22,7 @@ pub view Shelf() {
               "Go for the {prize.title.lower_ascii()}"
             }
           }
+          data-tip={prize.title}
           aria-pressed={prize == session.goal}
           disabled={is_won}
           on.click={session.choose(prize)}
@@ -29,5 +31,6 @@ pub view Shelf() {
         </button>
       }
     </div>
+    <tooltips.Tooltips/>
   </section>
 }

@@ -1,4 +1,4 @@
-import test_tabs { becomes_true, css, wait }
+import test_tabs { becomes_true, css, role, wait }
 import ./page_helpers { advice, levels, place_of, shatter_glass, start_game }
 
 with test_tabs
@@ -24,6 +24,9 @@ test "the right mixture frees a prize, and touching it collects it once" {
 
 test "choosing another prize changes what the meters and the coach ask for" {
   tab = start_game()
+  tab.hover("Go for the sapphire")
+  wait(500ms)
+  expect tab.texts(role(:tooltip)) == ["Sapphire"]
   tab.click("Go for the sapphire")
   expect tab.texts(css("#next")) == ["Next: Sapphire"] and advice(tab) == "Feed Seesaw"
   expect tab.attribute(css(".prize.goal"), "data-prize") == "gem"

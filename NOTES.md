@@ -1,0 +1,22 @@
+# Notes
+
+## Open questions about the spec
+- **How does a prize "need" its mixture?** She can steer in the air, so height alone would let any loud sound win any prize. Here each prize is in glass that only its mixture shatters. After that, any sound that throws her high enough will do.
+- **Must every landing both strengthen and damp?** Here a landing pushes each pattern, and the timing decides which way each goes. So one landing may feed them all, and on a silent gong there's nothing to damp.
+
+## Rules that must always hold
+- The sound and the surface come from the same pattern strengths. So there are no sound effects.
+- A landing on a pattern's motionless line adds nothing to that pattern.
+- Each prize is collected once, and only by touching it.
+- No sound is the mixture of two prizes.
+
+## Other rules that a player would notice
+- A landing is on a line if it's within 2% of the gong's radius of it.
+- A pattern's level stops at 100, and halves in 35 seconds if it's left alone.
+- A mixture needs some patterns at the prize's level or more, and the rest at 30 or less, for 0.75 seconds. It goes by the rounded numbers on the meters.
+- Any globe shatters for its mixture, whichever prize is chosen. She passes through unbroken glass and takes nothing.
+- A dive goes straight down, and hits harder the longer it is, up to a limit. If it's let go early, she lands lightly. If the key stays down, she dives again from the top of the next bounce.
+- She's thrown by how widely the metal vibrates where she lands, up to a limit, and can't leave the gong.
+- Leaving the window pauses the game. A pause freezes the metal and silences it.
+- Collected prizes, the clock, the best time and the sound switch outlast a reload. The gong restarts from silence, and uncollected prizes go back in their glass. With two tabs, the one that was played last is kept.
+- The clock stops at the last prize, and the next visit starts a new game.

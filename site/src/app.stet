@@ -25,7 +25,12 @@ fn press_key(event: KeyEvent) {
 }
 
 fn toggle_pause() {
-  if session.phase == :paused { session.play() } else { session.pause() }
+  if session.phase == :paused { play() } else { session.pause() }
+}
+
+fn play() {
+  speaker.wake()
+  session.play()
 }
 
 view Page() {
@@ -55,7 +60,7 @@ view Theater() {
       shows_aids={session.phase == :playing}
     >
       if session.phase != :playing {
-        <button class="call-to-play" autofocus on.click={session.play()}>
+        <button class="call-to-play" autofocus on.click={play()}>
           if session.phase == :paused { "Resume" } else { "Play" }
         </button>
       }

@@ -46,6 +46,14 @@ pub WebAudio is Speaker {
   }
 }
 
+// A phone suspends sound for a call or a locked screen, and lets it resume only on a press.
+pub action wake() {
+  overlap if running
+
+  running = @synthesizer else return
+  await running.context.resume() catch _ { return }
+}
+
 fn Synthesizer.new() -> Synthesizer {
   context = AudioContext()
   compressor = DynamicsCompressorNode(context, threshold: -14, ratio: 4, knee: 8)

@@ -16,6 +16,15 @@ test "a held key steers her, and she stops when it's let go" {
   expect place_of(tab, "#flea").x == stopped
 }
 
+test "up steers her to the back of the gong, and down to the front" {
+  (key, direction) = each(("up", -1.0), ("s", 1.0))
+  tab = start_game()
+  tab.key_down(key)
+  wait(800ms)
+  shadow = place_of(tab, "#shadow")
+  expect shadow.x == 500.0 and 80.0 < (shadow.y - 610.0) * direction < 120.0
+}
+
 test "she follows the mouse until a key takes over" {
   tab = start_game()
   tab.point_at(css("#scene"), 720.0, 610.0)

@@ -1,14 +1,15 @@
 # Notes
 
 ## Open questions about the spec
-- **How does a prize "need" its mixture?** She can steer in the air, so height alone would let any loud sound win any prize. Here each prize is in glass that only its mixture shatters. After that, any sound that throws her high enough will do.
-- **Must every landing both strengthen and damp?** Here a landing pushes each pattern, and the timing decides which way each goes. So one landing may feed them all, and on a silent gong there's nothing to damp.
+None.
 
 ## Rules that must always hold
 - The sound and the surface come from the same pattern strengths. So there are no sound effects.
 - A landing on a pattern's motionless line adds nothing to that pattern.
 - Each prize is collected once, and only by touching it.
+- A prize needs its mixture because only that mixture shatters its glass. After that, any sound that throws her high enough will do.
 - No sound is the mixture of two prizes.
+- A landing's place and timing decide which patterns it feeds and damps, so one landing may feed them all.
 
 ## Other rules that a player would notice
 - A landing is on a line if it's within 2% of the gong's radius of it.

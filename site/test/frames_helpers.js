@@ -1,0 +1,143 @@
+// Steps and questions for frames_cases.js. frames.py runs both files in the page, before the game.
+
+// Cases
+
+const cases = []
+const worstMisses = new Map()
+
+function test(title, play, size = [1280, 800]) {
+  cases.push({ title, play, size })
+}
+
+// Returns a line for each thing that was wrong.
+async function runCase(index) {
+  await skip(0.1)
+  find(".call-to-play").click()
+  await cases[index].play()
+  return [...worstMisses].map(([what, miss]) => `${what}: ${miss.toFixed(1)} out`)
+}
+
+function expectWithin(allowed, miss, what) {
+  if (miss <= allowed) return
+  worstMisses.set(what, Math.max(miss, worstMisses.get(what) ?? 0))
+}
+
+function expect(condition, what) {
+  if (!condition) throw new Error(`expected that ${what}`)
+}
+
+// Time. The game's clock moves by a fixed step in each frame, so it plays the same on any machine.
+// CSS keeps the real clock.
+
+const requestRealFrame = requestAnimationFrame.bind(window)
+const frameRequests = new Map()
+let lastRequest = 0, milliseconds = 0
+
+window.requestAnimationFrame = callback => frameRequests.set(++lastRequest, callback) && lastRequest
+window.cancelAnimationFrame = request => frameRequests.delete(request)
+
+function runFrame(step) {
+  milliseconds += step
+  const callbacks = [...frameRequests.values()]
+  frameRequests.clear()
+  for (const callback of callbacks) callback(milliseconds)
+}
+
+// Plays on without waiting for the screen.
+async function skip(seconds) {
+  for (let frame = 0; frame < Math.round(seconds * 10); frame++) {
+    runFrame(100)
+    await scheduler.postTask(() => {})
+  }
+}
+
+// Plays consecutive frames on the screen, and calls `look` just before each one is painted.
+async function watch(seconds, look) {
+  for (let frame = 0; frame < Math.round(seconds * 20); frame++) {
+    requestRealFrame(() => runFrame(50))
+    await new Promise(requestRealFrame)
+    look()
+  }
+}
+
+// Seeing. A point is in units of the picture, and comes from the styles in force, not the markup.
+
+const find = selector => document.querySelector(selector)
+const findAll = selector => [...document.querySelectorAll(selector)]
+const point = (x, y) => new DOMPoint(x, y)
+const distance = (a, b) => Math.hypot(a.x - b.x, a.y - b.y)
+const toPicture = element => find("#scene").getScreenCTM().inverse().multiply(element.getScreenCTM())
+const originOf = element => point(0, 0).matrixTransform(toPicture(element))
+
+// The corners of each curve in a path. A ring ends on the corner where it began.
+function curvesOf(path) {
+  const matrix = toPicture(path)
+  return getComputedStyle(path).d.split("M").slice(1).map(curve => {
+    const corners = [...curve.matchAll(/([-\d.]+) ([-\d.]+)/g)]
+      .map(([, x, y]) => point(x, y).matrixTransform(matrix))
+    return curve.includes("Z") ? [...corners, corners[0]] : corners
+  })
+}
+
+function distanceToCurve(from, curve) {
+  return Math.min(...curve.slice(1).map((end, i) => {
+    const start = curve[i], dx = end.x - start.x, dy = end.y - start.y
+    const along = ((from.x - start.x) * dx + (from.y - start.y) * dy) / (dx * dx + dy * dy)
+    const part = Math.max(0, Math.min(along, 1))
+    return distance(from, point(start.x + part * dx, start.y + part * dy))
+  }))
+}
+
+const patterns = ["halo", "seesaw", "clover", "star"]
+const dashesOf = pattern => curvesOf(find(`.lines[data-pattern=${pattern}]`))
+const levelOf = pattern => Number(find(`.meter[data-pattern=${pattern}] .level`).textContent)
+
+// Playing
+
+localStorage.clear()
+
+function sendKey(type, key, code) {
+  find("main").dispatchEvent(new KeyboardEvent(type, { key, code, bubbles: true }))
+}
+
+async function steerTo(target) {
+  const { x, y } = target.matrixTransform(find("#scene").getScreenCTM())
+  find("#scene").dispatchEvent(new PointerEvent("pointermove", { clientX: x, clientY: y, bubbles: true }))
+  await skip(1.2)
+}
+
+async function dive() {
+  sendKey("keydown", " ", "Space")
+  do await skip(0.1); while (find("#flea").dataset.pose == "diving")
+  sendKey("keyup", " ", "Space")
+}
+
+// Where the other patterns' lines cross.
+const feedingSpots = {
+  halo: point(500, 610),
+  seesaw: point(772.8, 610),
+  clover: point(636.4, 704.5),
+  star: point(500, 719.1),
+}
+
+// Dives whenever the pattern's tag promises a good gain, until it has reached this level.
+async function feed(pattern, level) {
+  if (levelOf(pattern) >= level) return
+  await steerTo(feedingSpots[pattern])
+  while (levelOf(pattern) < level) {
+    const gain = Number(find(`.tag[data-pattern=${pattern}] .change`).textContent.replace("▲", ""))
+    await (gain >= 6 ? dive() : skip(0.1))
+  }
+}
+
+async function feedAll(level) {
+  while (patterns.some(pattern => levelOf(pattern) < level)) {
+    for (const pattern of ["clover", "star", "seesaw", "halo"]) await feed(pattern, 90)
+  }
+}
+
+// Feeds a pattern, and lets it fade to just this level.
+async function sound(pattern, level) {
+  await feed(pattern, level + 1)
+  while (levelOf(pattern) > level) await skip(0.1)
+}

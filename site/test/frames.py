@@ -72,7 +72,7 @@ class Chromium:
     def evaluate(self, expression):
         reply = self.call("Runtime.evaluate", expression=expression, awaitPromise=True, returnByValue=True)
         if "exceptionDetails" in reply:
-            sys.exit(reply["result"]["description"])
+            sys.exit(json.dumps(reply["exceptionDetails"]))
         return reply["result"].get("value")
 
     def close(self):
@@ -82,7 +82,7 @@ class Chromium:
 
 def run_cases(chromium, address):
     """Gives each case a fresh page, and returns whether they all passed."""
-    source = (HERE / "frames_helpers.js").read_text() + (HERE / "frames_cases.js").read_text()
+    source = "\n".join((HERE / f"frames_{part}.js").read_text() for part in ["helpers", "metal", "cases"])
     chromium.call("Page.addScriptToEvaluateOnNewDocument", source=source)
     chromium.visit(address)
     passed = True

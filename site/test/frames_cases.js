@@ -80,3 +80,51 @@ test("on a loud gong the dashes lie on their bands, and a pause doesn't move the
   await new Promise(resolve => setTimeout(resolve, 1000))
   await watch(0.05, () => expectSameCurves(patterns.flatMap(dashesOf), firstPaused, "the paused dashes"))
 })
+
+// Watches every drawing keep to the spot of the metal where it was first seen, and the paint keep to
+// the rim. She has to hover, since her shadow moves when she does. Returns the classes that it saw.
+async function watchMetal(seconds) {
+  const firstSpots = new Map(), classes = new Set()
+  let lastAdvice
+  await watch(seconds, () => {
+    // New advice puts the crosses in new places.
+    const advice = find("#advice h2").textContent
+    if (advice != lastAdvice) findAll(".mark *").forEach(drawing => firstSpots.delete(drawing))
+    lastAdvice = advice
+
+    const placeOf = seeMetal()
+    for (const drawing of drawingsOnMetal()) {
+      const pins = pinsOf(drawing), name = drawing.closest("[class]").classList[0]
+      if (!firstSpots.has(drawing)) firstSpots.set(drawing, pins.map(pin => spotSeenAt(pin, placeOf)))
+      const spots = firstSpots.get(drawing)
+      pins.forEach((pin, i) => expectWithin(1, distance(pin, placeOf(spots[i])), `.${name}, from its spot`))
+      classes.add(name)
+    }
+
+    // The canvas's pixels are 2 units high.
+    for (const x of [201, 401, 601, 801]) {
+      const across = (x - 500) / 440, front = Math.sqrt(1 - across ** 2)
+      const [top, foot] = paintedEdges(x)
+      expectWithin(3, Math.abs(top - placeOf(point(across, -front)).y), "the paint, from the back rim")
+      expectWithin(3, Math.abs(foot - placeOf(point(across, front)).y), "the paint, from the front rim")
+    }
+  })
+  return [...classes]
+}
+
+test("everything on the gong moves with the metal, from a whisper to a roar", async () => {
+  const seen = []
+  for (let i = 0; i < 5; i++) {
+    // Halo alone frees the sugar cube, which puts its ring on the metal.
+    await (i == 0 ? feed("halo", 45) : feedAll(15 * i))
+
+    // The golden angle spreads her landings around the gong.
+    await steerTo(atRest(polar(0.3 + 0.15 * i, 2.4 * i)))
+    await dive()
+    seen.push(...await watchMetal(2))
+  }
+
+  for (const name of ["lines", "groove", "rope", "mark", "prize-ring", "shadow", "flash", "outcome"]) {
+    expect(seen.includes(name), `.${name} was watched`)
+  }
+})

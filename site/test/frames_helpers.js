@@ -1,4 +1,4 @@
-// Steps and questions for frames_cases.js. frames.py runs both files in the page, before the game.
+// Steps and questions for frames_cases.js. frames.py runs these files in the page, before the game.
 
 // Cases
 
@@ -13,8 +13,8 @@ function test(title, play, size = [1280, 800]) {
 async function runCase(index) {
   await skip(0.1)
   find(".call-to-play").click()
-  await cases[index].play()
-  return [...worstMisses].map(([what, miss]) => `${what}: ${miss.toFixed(1)} out`)
+  const thrown = await cases[index].play().then(() => [], error => [error.stack ?? `${error}`])
+  return [...worstMisses].map(([what, miss]) => `${what}: ${miss.toFixed(1)} out`).concat(thrown)
 }
 
 function expectWithin(allowed, miss, what) {

@@ -6,6 +6,7 @@ None.
 ## Rules that must always hold
 - The sound and the surface come from the same pattern strengths. So there are no sound effects.
 - A landing on a pattern's motionless line adds nothing to that pattern.
+- A dashed line is seen where that pattern's motionless line is, however loud the gong.
 - Each prize is collected once, and only by touching it.
 - A prize needs its mixture because only that mixture shatters its glass. After that, any sound that throws her high enough will do.
 - No sound is the mixture of two prizes.

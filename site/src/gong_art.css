@@ -9,6 +9,7 @@ path { fill: none; stroke-linejoin: round; stroke-linecap: round }
 .rope.twist { stroke: #c2384c; stroke-width: 4; stroke-dasharray: 4 9 }
 .eyelet { fill: none; stroke: #e9b865; stroke-width: 3.5 }
 
-.lines { stroke-width: 2.5; stroke-dasharray: 6 16; opacity: 0.9; transition: 0.3s }
+/* The transition names its properties, since a path's shape is one too, and would trail the metal. */
+.lines { stroke-width: 2.5; stroke-dasharray: 6 16; opacity: 0.9; transition: stroke-width 0.3s, opacity 0.3s }
 .line-bed { stroke: #1b0a0550; stroke-width: 5 }
 .lines.featured { stroke-width: 5; opacity: 1 }

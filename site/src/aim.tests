@@ -36,3 +36,17 @@ test "on Halo's ring its tag says still, and a dive there leaves it silent" {
   dive(tab)
   expect levels(tab).map(level => level > 0) == [false, true, false, false]
 }
+
+test "the flash of a landing rides the metal with her shadow" {
+  tab = start_game()
+  dive(tab)
+  var lowest = 0.0
+  for _ in 0..8 {
+    wait(100ms)
+    shadow = place_of(tab, "#shadow")
+    expect place_of(tab, "g:has(> .flash)") == shadow
+    lowest = max(lowest, shadow.y)
+  }
+
+  expect lowest > 612.0
+}

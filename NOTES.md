@@ -7,6 +7,7 @@ None.
 - The sound and the surface come from the same pattern strengths. So there are no sound effects.
 - A landing on a pattern's motionless line adds nothing to that pattern.
 - A dashed line is seen where that pattern's motionless line is, however loud the gong.
+- Everything on the gong shows the same moment of its motion.
 - Each prize is collected once, and only by touching it.
 - A prize needs its mixture because only that mixture shatters its glass. After that, any sound that throws her high enough will do.
 - No sound is the mixture of two prizes.
@@ -14,6 +15,7 @@ None.
 
 ## Other rules that a player would notice
 - A landing is on a line if it's within 2% of the gong's radius of it.
+- Her shadow, the crosses, a prize's ring and a landing's flash are flat. Each rises and sinks with the metal under its middle.
 - A pattern's level stops at 100, and halves in 35 seconds if it's left alone.
 - A mixture needs some patterns at the prize's level or more, and the rest at 30 or less, for 0.75 seconds. It goes by the rounded numbers on the meters.
 - Any globe shatters for its mixture, whichever prize is chosen. She passes through unbroken glass and takes nothing.

@@ -78,11 +78,11 @@ fn with_arrow(change: Int) -> Text {
 }
 
 // A flash where she landed, and what her dive did to each pattern.
-pub view Splash(landing: Landing) {
+pub view Splash(landing: Landing, gong: Gong) {
   changed = Pattern.all.filter(pattern => landing.was_dive and landing.change(pattern) != 0)
   side = if landing.spot.x > 0.6 { -62 } else { 62 }
 
-  <g transform={on_metal(landing.after, landing.spot).translation()}>
+  <g transform={on_metal(gong, landing.spot).translation()}>
     <ellipse class="flash" class.hard={landing.was_dive} rx="30" ry="12"/>
     for i, pattern in changed key pattern {
       change = landing.change(pattern)

@@ -41,7 +41,9 @@ pub view Stage(game: Game, goal: Prize?, advice: Advice, shows_aids: Bool, child
         <HangingPrize prize={prize} stage={game.stage(prize)} is_goal={prize == goal}/>
       }
       <Shadow game={game}/>
-      if game.last_landing is some(landing) { <Splash key={game.landings} landing={landing}/> }
+      if game.last_landing is some(landing) {
+        <Splash key={game.landings} landing={landing} gong={game.gong}/>
+      }
       if shows_aids {
         <Forecast landing={game.forecast()} featured={advice.pattern()}/>
       }

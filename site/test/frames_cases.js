@@ -128,3 +128,26 @@ test("everything on the gong moves with the metal, from a whisper to a roar", as
     expect(seen.includes(name), `.${name} was watched`)
   }
 })
+
+for (const [width, height] of [[1280, 800], [390, 800]]) {
+  test(`a loud gong's tags are clear of her shadow and in view, at ${width} by ${height}`, async () => {
+    // The last two are on the front edge. Around the first of them, her shadow sinks lowest.
+    for (const place of [point(830, 660), point(580, 783), point(500, 786)]) {
+      await feedAll(60)
+      await steerTo(place)
+      await watch(5, () => {
+        expectAllAtLeast(50)
+        const shadow = outlinedBox(find(".shadow")), view = visibleBox()
+        expect(findAll(".tag rect").length >= 2, "there are tags")
+        for (const tag of findAll(".tag rect").map(outlinedBox)) {
+          const overlap = Math.min(
+            shadow.right - tag.left, tag.right - shadow.left, shadow.bottom - tag.top, tag.bottom - shadow.top)
+          const overhang = Math.max(
+            view.left - tag.left, tag.right - view.right, view.top - tag.top, tag.bottom - view.bottom)
+          expectWithin(0, overlap, `a tag, over her shadow at ${place.x}, ${place.y}`)
+          expectWithin(0, overhang, `a tag, out of view at ${place.x}, ${place.y}`)
+        }
+      })
+    }
+  }, [width, height])
+}

@@ -88,6 +88,24 @@ function distanceToCurve(from, curve) {
   }))
 }
 
+function boxBetween(matrix, left, top, right, bottom) {
+  const first = point(left, top).matrixTransform(matrix), last = point(right, bottom).matrixTransform(matrix)
+  return new DOMRect(first.x, first.y, last.x - first.x, last.y - first.y)
+}
+
+// The box around a shape and its outline.
+function outlinedBox(shape) {
+  const { x, y, width, height } = shape.getBBox(), edge = parseFloat(getComputedStyle(shape).strokeWidth) / 2
+  return boxBetween(toPicture(shape), x - edge, y - edge, x + width + edge, y + height + edge)
+}
+
+// What isn't cut off by the theater's edges or the window's.
+function visibleBox() {
+  const { left, top, right, bottom } = find(".theater").getBoundingClientRect()
+  return boxBetween(find("#scene").getScreenCTM().inverse(),
+    Math.max(left, 0), Math.max(top, 0), Math.min(right, innerWidth), Math.min(bottom, innerHeight))
+}
+
 const patterns = ["halo", "seesaw", "clover", "star"]
 const dashesOf = pattern => curvesOf(find(`.lines[data-pattern=${pattern}]`))
 const levelOf = pattern => Number(find(`.meter[data-pattern=${pattern}] .level`).textContent)

@@ -37,7 +37,3 @@ text { text-anchor: middle; font-weight: 700 }
   60% { opacity: 1 }
   to { translate: 0 -44px; opacity: 0 }
 }
-
-@media (max-width: 600px), (max-height: 500px) {
-  .tags { scale: 1.7 }
-}

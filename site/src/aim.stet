@@ -1,13 +1,22 @@
 // The aids that are drawn on the gong: where to land, where she would land, and what that would do.
-import ./camera { Point }
+import ./camera
 import ./colors { color_of }
 import ./game { Game, Landing }
 import ./gong { Gong }
 import ./outlines { on_metal }
 import ./patterns { Pattern }
 import ./spot { Spot }
+import ./tag_row
 
-const tag_spacing = 60.0
+var tag_scale = 1.0
+
+task fit_tags_to_window {
+  loop {
+    is_small = Window.matches_media("(max-width: 600px), (max-height: 500px)")
+    @tag_scale = if is_small { tag_row.small_screen_scale } else { 1.0 }
+    await Window.wait_for(["resize"])
+  }
+}
 
 pub view Marks(gong: Gong, spots: [Spot], pattern: Pattern?) {
   <g stroke={if pattern is some(marked) { color_of(marked) } else { "white" }}>
@@ -31,27 +40,18 @@ pub view Shadow(game: Game) {
 }
 
 // A tag for each pattern that a dive would reach. The featured one has a tag even on its own line.
-pub view Forecast(landing: Landing, featured: Pattern?) {
+pub view Forecast(landing: Landing, gong: Gong, featured: Pattern?) {
   shown =
     Pattern.all.filter(pattern => pattern == featured or not pattern.is_motionless_at(landing.spot))
-  half_width = F64(shown.size) * tag_spacing / 2.0
-  ground = camera.project(landing.spot)
+  half_width = F64(shown.size) * tag_row.spacing / 2.0
+  at = tag_row.place(gong, landing.spot, shown.size, @tag_scale)
 
-  // The margin leaves room for the larger tags that a phone has.
-  margin = 1.7 * half_width
-
-  <g
-    transform={
-      Point { x: ground.x.clamp(margin, camera.width - margin), y: ground.y + 30.0 }.translation()
+  <g class="tags" transform="{at.translation()} scale({@tag_scale})">
+    for i, pattern in shown key pattern {
+      <g transform="translate({(F64(i) + 0.5) * tag_row.spacing - half_width} 0)">
+        <Tag pattern={pattern} landing={landing} is_featured={pattern == featured}/>
+      </g>
     }
-  >
-    <g class="tags">
-      for i, pattern in shown key pattern {
-        <g transform="translate({(F64(i) + 0.5) * tag_spacing - half_width} 0)">
-          <Tag pattern={pattern} landing={landing} is_featured={pattern == featured}/>
-        </g>
-      }
-    </g>
   </g>
 }
 

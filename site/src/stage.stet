@@ -45,7 +45,7 @@ pub view Stage(game: Game, goal: Prize?, advice: Advice, shows_aids: Bool, child
         <Splash key={game.landings} landing={landing} gong={game.gong}/>
       }
       if shows_aids {
-        <Forecast landing={game.forecast()} featured={advice.pattern()}/>
+        <Forecast landing={game.forecast()} gong={game.gong} featured={advice.pattern()}/>
       }
       <Acrobat flea={game.flea}/>
     </svg>

@@ -1,5 +1,5 @@
 import math { pi, tau }
-import ./helpers { AnyGong, AnySpot }
+import ./helpers { AnyGong, AnySpot, gong_at }
 import ./gong { Wave }
 import ./outlines { on_metal }
 import ./patterns { Pattern }
@@ -42,4 +42,22 @@ test "the tags are clear of her shadow and in view, wherever the metal is at its
       expect_clear_and_in_view(sunk_at(spot, level), spot)
     }
   }
+}
+
+fn is_placed_at(at: Point, x: F64, y: F64) -> Bool { at.x.is_near(x, 0.1) and at.y.is_near(y, 0.1) }
+
+test "the tags hold still, 30 under the lowest that her shadow sinks" {
+  expect is_placed_at(place(Gong {}, Spot {}, 1, 1.0), 500.0, 640.0)
+
+  // Halo at 50 swings the center by 9.
+  gong = gong_at([50], phase: each(0.0, 1.0, pi))
+  expect is_placed_at(place(gong, Spot {}, 1, 1.0), 500.0, 649.0)
+}
+
+test "at the front edge, the tags only go beside her shadow when there's no room under it" {
+  (loud, front) = (gong_at([70, 70, 70, 70]), Spot { y: 0.94 })
+  expect is_placed_at(place(loud, front, 2, 1.0), 500.0, 818.0)
+  expect is_placed_at(place(Gong {}, front, 2, small_screen_scale), 500.0, 788.6)
+  expect is_placed_at(place(loud, front, 2, small_screen_scale), 632.0, 788.6)
+  expect is_placed_at(place(loud, Spot { x: 0.25, y: 0.9 }, 4, small_screen_scale), 376.0, 788.6)
 }

@@ -10,13 +10,13 @@ The gong vibrates in four patterns, each with its own tone, color and motionless
 | Dive | Hold the button | Hold Space | Hold the dive button |
 | Pause | Pause | P or Escape | Pause |
 
-The tags under her shadow say what a dive would do right now, and the words at the top say what to try next. Prizes can be won in any order: click one on the shelf to go for it.
+The tags by her shadow say what a dive would do right now, and the words at the top say what to try next. Prizes can be won in any order: click one on the shelf to go for it.
 
 It's written in Stet, whose pages are experimental. It has only been tried in Chromium.
 
     stet run --watch                  # serves it at http://127.0.0.1:8080, with Node 22.15 or later
     stet prove --thorough
-    stet test --thorough --scripts    # needs Chromium
+    stet test --thorough --scripts    # needs Chromium and Python 3.10 or later
 
 ## The rules that it keeps
 
@@ -28,6 +28,9 @@ It's written in Stet, whose pages are experimental. It has only been tried in Ch
 - Proved: such a landing leaves the pattern exactly as it was. Whatever the player does, no pattern grows in a tick that ends with the flea over one of its lines.
 - Only tested: which spots count as being on a line, that the metal is still there, and that the lines are drawn there.
 
+**Everything on the gong shows the same moment of its motion,** so a dashed line is seen where its pattern is motionless, however loud the gong.
+- Only tested: in consecutive frames of the built game, from a whisper to a roar, each line, groove, rope, cross, ring, flash and shadow stays within 1 unit of its spot of the metal, in a picture 1000 wide. The painted metal ends within 3 of the rim.
+
 **Each prize is collected once, and only by touching it.**
 - Proved: in play, a prize is collected exactly when it's out of its glass and the flea touches it, and then it stays collected. A new game has none. The progress that's made for saving lists just the collected prizes, and a resumed game has just those listed.
 - Only tested: how close counts as touching, the count on the shelf, and the trip through the browser's storage.
@@ -36,17 +39,19 @@ It's written in Stet, whose pages are experimental. It has only been tried in Ch
 - Proved: glass breaks only while the gong sounds its mixture, and no sound is the mixture of two prizes.
 - Only tested: the right mixture does break the glass, and every prize can be won. A simulated player who obeys the coach wins all seven.
 
-The rest is only tested: feeding and damping, the flea's flight, the tags' forecast, the controls and the layout on a phone.
+The rest is only tested: feeding and damping, the flea's flight, the tags' forecast, that they're clear of her shadow and in view, the controls and the layout on a phone.
 
 ## The code
 
-It's all in site/src.
+The game is all in site/src.
 
 | | |
 |-|-|
 | Rules, with no vars or views | spot, patterns, gong, flea, prizes, game, coach |
-| From the rules to pictures and sound | camera, colors, metal, outlines, tones, clock |
+| From the rules to pictures and sound | camera, colors, metal, outlines, tag_row, tones, clock |
 | State | session, input, saved, sound, speaker |
 | Views | app, which starts the page, and the other files |
 
-The page uses Stet's look, icons, dialog and tooltips. It leaves out widgets/shortcuts, which reports presses where the game needs held keys, and widgets/toasts, since the coach's banner gives the news where the player is already looking.
+Page tests finish every CSS transition before they measure, so they can't see a drawing that lags. site/test/frames.py can, since it drives Chromium itself and reads each frame as it's shown.
+
+The page uses Stet's look, icons, dialog and tooltips. It leaves out widgets/shortcuts, which reports presses where the game needs held keys, and widgets/toasts, since the coach's banner gives the news where the player is already looking. The tags don't use widgets/floating, which follows its anchor and keeps to the window, where they hold still inside the picture.

@@ -1,4 +1,4 @@
-// Steps and questions for frames_cases.js. frames.py runs these files in the page, before the game.
+// Steps and questions that the cases share. chromium.py runs this in the page, before the game.
 
 // Cases
 

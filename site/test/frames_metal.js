@@ -8,10 +8,7 @@ const shapes = [
   (x, y, r) => y * (3 * x ** 2 - y ** 2) / (0.2 + r ** 2) ** 1.5,
 ]
 
-const atRest = spot => point(500 + 440 * spot.x, 610 + 176 * spot.y)
-const polar = (radius, angle) => point(radius * Math.cos(angle), radius * Math.sin(angle))
 const shapeAt = (shape, spot) => shape(spot.x, spot.y, Math.hypot(spot.x, spot.y))
-const sum = numbers => numbers.reduce((a, b) => a + b, 0)
 
 // Returns a function from a spot to its place in this frame. Around the rim, no pattern's shape has
 // any part of another's, so each one's share of the rim's motion can be measured alone.

@@ -51,6 +51,13 @@ async function skip(seconds) {
   }
 }
 
+async function skipUntil(condition) {
+  for (let tenths = 0; !condition(); tenths++) {
+    expect(tenths < 200, `within 20 seconds, ${condition}`)
+    await skip(0.1)
+  }
+}
+
 // Plays consecutive frames on the screen, and calls `look` just before each one is painted.
 async function watch(seconds, look) {
   for (let frame = 0; frame < Math.round(seconds * 20); frame++) {
@@ -66,6 +73,9 @@ const find = selector => document.querySelector(selector)
 const findAll = selector => [...document.querySelectorAll(selector)]
 const point = (x, y) => new DOMPoint(x, y)
 const distance = (a, b) => Math.hypot(a.x - b.x, a.y - b.y)
+const atRest = spot => point(500 + 440 * spot.x, 610 + 176 * spot.y)
+const polar = (radius, angle) => point(radius * Math.cos(angle), radius * Math.sin(angle))
+const sum = numbers => numbers.reduce((a, b) => a + b, 0)
 const toPicture = element => find("#scene").getScreenCTM().inverse().multiply(element.getScreenCTM())
 const originOf = element => point(0, 0).matrixTransform(toPicture(element))
 
@@ -116,6 +126,11 @@ localStorage.clear()
 
 function sendKey(type, key, code) {
   find("main").dispatchEvent(new KeyboardEvent(type, { key, code, bubbles: true }))
+}
+
+async function click(label) {
+  findAll("button").find(button => button.textContent == label).click()
+  await skip(0.1)
 }
 
 async function steerTo(target) {

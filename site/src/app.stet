@@ -25,12 +25,7 @@ fn press_key(event: KeyEvent) {
 }
 
 fn toggle_pause() {
-  if session.phase == :paused { play() } else { session.pause() }
-}
-
-fn play() {
-  speaker.wake()
-  session.play()
+  if session.phase == :paused { session.play() } else { session.pause() }
 }
 
 view Page() {
@@ -60,7 +55,7 @@ view Theater() {
       shows_aids={session.phase == :playing}
     >
       if session.phase != :playing {
-        <button class="call-to-play" autofocus on.click={play()}>
+        <button class="call-to-play" autofocus on.click={session.play()}>
           if session.phase == :paused { "Resume" } else { "Play" }
         </button>
       }

@@ -5,6 +5,7 @@ import ./game { Game }
 import ./input
 import ./prizes { Prize }
 import ./saved
+import ./speaker
 
 // After a stall, the game skips no further ahead than this many seconds.
 const longest_frame = 0.1
@@ -35,6 +36,7 @@ pub live advice: Advice = if @goal is some(prize) { advise(@game, prize) } else 
 pub fn choose(prize: Prize) { @chosen = prize }
 
 pub fn play() {
+  speaker.wake()
   input.release_all()
   @phase = :playing
 }

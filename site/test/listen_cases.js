@@ -92,3 +92,20 @@ for (const [way, silence, bringBack] of waysToSilence) {
     await expectMetersHeard("once it's undone")
   })
 }
+
+const waysBackIntoPlay = [
+  ["Resume", () => click("Resume")],
+  ["the P key", () => sendKey("keydown", "p", "KeyP")],
+  ["starting over", () => click("Start over").then(() => click("Yes, start over"))],
+]
+
+for (const [way, playOn] of waysBackIntoPlay) {
+  test(`${way} brings back the sound after a phone has suspended it`, async () => {
+    await feed("halo", 30)
+    await click("Pause")
+    await contexts[0].suspend()
+    await playOn()
+    await feed("halo", 30)
+    await expectMetersHeard("back in play")
+  })
+}

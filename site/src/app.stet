@@ -9,11 +9,19 @@ import ./lights { Lights }
 import ./meters { Meters }
 import ./session
 import ./shelf { Shelf }
+import ./sound
 import ./speaker { Speaker, WebAudio }
 import ./stage { Stage }
+import ./tones { tones_of }
 import ./toolbar { Toolbar }
 
 with Speaker = WebAudio {}
+
+// The speaker is only ever given the tones of the gong that's on the stage, as it is just then.
+claim before Speaker.play(played) { played == tones_of(session.game.gong) }
+
+// Nothing is played in a pause, or with the sound off.
+claim before Speaker.play(_) { session.phase == :playing and sound.is_on }
 
 fn press_key(event: KeyEvent) {
   if event.ctrl or event.meta or event.alt { return }

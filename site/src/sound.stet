@@ -1,9 +1,8 @@
 // Keeps the speaker in step with the gong that's on the screen. The page makes no other sound.
 import storage
-import ./patterns { Pattern }
 import ./session
 import ./speaker { Speaker }
-import ./tones { tone_of }
+import ./tones { tones_of }
 
 live setting = storage.slot("sound", true)
 pub live is_on = @setting.value
@@ -14,7 +13,7 @@ task follow_gong {
   restart on session.game.gong, session.phase, @is_on
 
   if @is_on and session.phase == :playing {
-    Speaker.play(Pattern.all.map(pattern => tone_of(session.game.gong, pattern)))
+    Speaker.play(tones_of(session.game.gong))
   } else {
     Speaker.hush()
   }

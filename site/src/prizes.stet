@@ -68,6 +68,17 @@ pub proof fn mixtures_differ(first: Prize, second: Prize, gong: Gong) {
 }
 
 pub fn Prize.is_touched_by(self, flea: Flea) -> Bool {
+  // She touches it within 9% of the gong's radius, in a straight line, give or take a rounding.
+  spec x = flea.spot.x - @x
+  spec y = flea.spot.y - @y
+  spec z = flea.height - @height
+  spec distance = (x * x + y * y + z * z).sqrt()
+  claim if distance <= 0.09 - 1e-9 { result }
+  claim if result { distance <= 0.09 + 1e-9 }
+
+  // No prize is taken from the metal, or from the hop that she makes by herself.
+  claim if flea.height <= 0.35 { not result }
+
   (across, along, up) = (flea.spot.x - @x, flea.spot.y - @y, flea.height - @height)
   across * across + along * along + up * up <= touching_distance * touching_distance
 }

@@ -22,6 +22,22 @@ pub type Game {
   ticks: Int = 0,
   stages: [Stage; 7] = [Stage.in_glass(0); 7],
 }
+  // No method, even one that's added later, takes a prize back, or gives one that she isn't
+  // touching.
+  claim every method {
+    every prize: Prize {
+      if old @has(prize) { @has(prize) } else if @has(prize) { prize.is_touched_by(@flea) }
+    }
+  }
+
+  // Nor does any feed a pattern while she's over one of its lines.
+  claim every method {
+    every pattern: Pattern {
+      if pattern.is_motionless_at(@flea.spot) {
+        @gong.strength(pattern) <= old @gong.strength(pattern)
+      }
+    }
+  }
 
 pub fn Game.new() -> Game {
   claim every prize: Prize { result.stage(prize) == :in_glass(0) }
@@ -57,11 +73,19 @@ pub fn Game.resume(progress: Progress) -> Game {
 
 pub fn Game.stage(self, prize: Prize) -> Stage { @stages[Int(prize)] }
 
-pub fn Game.has(self, prize: Prize) -> Bool { @stage(prize) == :collected }
+pub fn Game.has(self, prize: Prize) -> Bool {
+  claim result == (@stages[Int(prize)] is :collected)
+
+  @stage(prize) == :collected
+}
 
 pub fn Game.prize_count(self) -> Int { Prize.all.count(prize => @has(prize)) }
 
-pub fn Game.is_won(self) -> Bool { Prize.all.all(prize => @has(prize)) }
+pub fn Game.is_won(self) -> Bool {
+  claim result == (every stage in @stages { stage is :collected })
+
+  Prize.all.all(prize => @has(prize))
+}
 
 // The clock stops with the last prize, though she can go on bouncing.
 pub fn Game.seconds(self) -> Int { @ticks / ticks_per_second }
@@ -86,12 +110,30 @@ pub fn Game.step(edit self, controls: Controls) {
     }
   }
 
+  // It breaks on the 90th tick in a row of that mixture, which is 0.75 seconds, and isn't mended.
+  claim every prize: Prize {
+    match old @stage(prize) {
+      :in_glass(_) if not prize.rings_with(@gong) => @stage(prize) == :in_glass(0)
+      :in_glass(rung) if rung < 89 => @stage(prize) is :in_glass(now) and now == rung + 1
+      :in_glass(_) => @stage(prize) == :bare
+      else => @stage(prize) is not :in_glass(_)
+    }
+  }
+
+  // Only a landing makes a pattern stronger.
+  claim if @landings == old @landings {
+    every pattern: Pattern { @gong.strength(pattern) <= old @gong.strength(pattern) }
+  }
+
   // Whatever the player does, a pattern gains nothing while she's over one of its lines.
   claim every pattern: Pattern {
     if pattern.is_motionless_at(@flea.spot) {
       @gong.strength(pattern) <= old @gong.strength(pattern)
     }
   }
+
+  // The clock runs until the last prize, and then stops.
+  claim @ticks == old @ticks + if old @is_won() { 0 } else { 1 }
 
   if not @is_won() { @ticks += 1 }
   if move(edit @flea, edit @gong, controls) is some(landing) {

@@ -42,6 +42,8 @@ pub fn Gong.strength(self, pattern: Pattern) -> Strength { @wave(pattern).streng
 
 // A strength as the player reads it, from 0 to 100.
 pub fn Gong.level(self, pattern: Pattern) -> Int {
+  claim (F64(result) - 100.0 * @waves[Int(pattern)].strength).abs() <= 0.5 + 1e-9
+
   (@strength(pattern) * 100.0).round().to_int_clamped(0, 100)
 }
 

@@ -43,8 +43,23 @@ pub data Flea {
 
 pub fn Flea.is_diving(self) -> Bool { @motion is :diving(_) }
 
+// The limit on her drift keeps the next tick's numbers in range.
+pub spec fn Flea.is_over_gong(self) -> Bool {
+  @spot.fits(1.0) and @spot.x * @spot.x + @spot.y * @spot.y <= 0.95 * 0.95 and @drift.fits(2.0)
+}
+
+// The page steers by spots and directions that fit in 1, which is far inside this range.
+pub spec fn Steering.is_in_range(self) -> Bool {
+  match self {
+    :hover => true
+    :toward(spot) | :along(spot) => spot.fits(1e6)
+  }
+}
+
 // Moves her through the air for one tick.
 pub fn Flea.fly(edit self, controls: Controls) {
+  claim if old @is_over_gong() and controls.steering.is_in_range() { @is_over_gong() }
+
   @motion = @next_motion(controls.holds_dive)
   if @is_diving() {
     @drift = Spot {}
@@ -68,6 +83,8 @@ fn Flea.next_motion(self, holds_dive: Bool) -> Motion {
 }
 
 fn Flea.wanted_drift(self, steering: Steering) -> Spot {
+  claim if @spot.fits(1.0) and steering.is_in_range() { result.fits(1.7) }
+
   match steering {
     :hover => Spot {}
     :toward(target) => ((target - @spot) * 8.0).limited_to(pointer_speed)

@@ -41,6 +41,7 @@ pub type Game {
 
 pub fn Game.new() -> Game {
   claim every prize: Prize { result.stage(prize) == :in_glass(0) }
+  claim result.flea.is_over_gong()
 
   Game {}
 }
@@ -62,6 +63,8 @@ pub fn Game.resume(progress: Progress) -> Game {
   claim every prize: Prize {
     result.stage(prize) == if progress.collected.has(prize) { :collected } else { :in_glass(0) }
   }
+
+  claim result.flea.is_over_gong()
 
   var game = Game { ticks: Int(progress.seconds) * ticks_per_second }
   for prize in Prize.all {
@@ -131,6 +134,9 @@ pub fn Game.step(edit self, controls: Controls) {
       @gong.strength(pattern) <= old @gong.strength(pattern)
     }
   }
+
+  // She can't leave the gong.
+  claim if old @flea.is_over_gong() and controls.steering.is_in_range() { @flea.is_over_gong() }
 
   // The clock runs until the last prize, and then stops.
   claim @ticks == old @ticks + if old @is_won() { 0 } else { 1 }

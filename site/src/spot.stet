@@ -14,6 +14,18 @@ pub fn Spot.distance_to(self, other: Spot) -> F64 { (self - other).length() }
 
 // Returns the nearest spot that's within `radius` of the center.
 pub fn Spot.limited_to(self, radius: F64) -> Spot {
+  claim if @fits(1e9) and 0.5 <= radius <= 2.0 {
+    result.fits(radius + 0.01)
+      and result.x * result.x + result.y * result.y <= radius * radius + 1e-9
+  }
+
   length = @length()
+  prove if @fits(1e9) and length <= radius and 0.5 <= radius <= 2.0 {
+    @x * @x + @y * @y <= radius * radius + 1e-10
+  }
+
   if length > radius { self * (radius / length) } else { self }
 }
+
+// Whether both of its numbers are within this limit, as a claim about rounding needs them to be.
+pub spec fn Spot.fits(self, limit: F64) -> Bool { @x.abs() <= limit and @y.abs() <= limit }

@@ -133,6 +133,12 @@ async function click(label) {
   await skip(0.1)
 }
 
+// Switching to another window leaves this one in view, so only `blur` tells of it.
+async function leaveWindow() {
+  window.dispatchEvent(new FocusEvent("blur"))
+  await skip(0.1)
+}
+
 async function steerTo(target) {
   const { x, y } = target.matrixTransform(find("#scene").getScreenCTM())
   find("#scene").dispatchEvent(new PointerEvent("pointermove", { clientX: x, clientY: y, bubbles: true }))

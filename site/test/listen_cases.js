@@ -78,6 +78,7 @@ test("landings, breaking glass and a prize add no sound of their own", async () 
 
 const waysToSilence = [
   ["pausing", () => click("Pause"), () => click("Resume")],
+  ["leaving the window", leaveWindow, () => click("Resume")],
   ["the sound switch", () => click("Sound"), () => click("Sound")],
 ]
 

@@ -1,5 +1,7 @@
-import math { pi }
+import math { pi, tau }
+import ./gong { Wave }
 import ./helpers { gong_at }
+import ./outlines { on_metal }
 
 fn painted(gong: Gong) -> List<u8> {
   var pixels = List.filled(4 * columns * rows, u8(7))
@@ -40,4 +42,78 @@ test "the metal glows just where a landing would feed the pattern" {
     // Bronze has more red than green, and Halo's color has less.
     expect (pixel[1] > pixel[0]) == (struck.level(:halo) > 60)
   }
+}
+
+// Spots all over the gong, in six rings.
+const spread: List<Spot> = List.filled_by(
+  6 * 24,
+  i => Spot.polar(0.15 + 0.16 * F64(i / 24), tau * (F64(i % 24) + 0.5) / 24.0),
+)
+
+// The patterns' colors on their meters, and plain bronze.
+table color_seen(pattern: Pattern?) -> Rgb {
+  some(:halo)   => Rgb { red: 69.0, green: 220.0, blue: 255.0 }
+  some(:seesaw) => Rgb { red: 255.0, green: 98.0, blue: 168.0 }
+  some(:clover) => Rgb { red: 125.0, green: 240.0, blue: 105.0 }
+  some(:star)   => Rgb { red: 169.0, green: 140.0, blue: 255.0 }
+  none          => Rgb { red: 150.0, green: 100.0, blue: 40.0 }
+}
+
+// How far a pixel is from a color, however brightly each is lit.
+fn difference(pixel: [u8], color: Rgb) -> F64 {
+  (red, green, blue) = (F64(pixel[0]), F64(pixel[1]), F64(pixel[2]))
+  (light, other) = (red + green + blue, color.red + color.green + color.blue)
+  (red / light - color.red / other).hypot(blue / light - color.blue / other)
+}
+
+fn gain_from_landing(gong: Gong, spot: Spot, pattern: Pattern) -> F64 {
+  var struck = copy gong
+  struck.strike(spot, 0.01)
+  struck.strength(pattern) - gong.strength(pattern)
+}
+
+test "every pattern glows where it sinks, which is where a landing feeds it" {
+  (pattern, level, phase) = (each(Pattern.all), each(10, 90), each(0.9, 2.4))
+  levels = Pattern.all.map(other => if other == pattern { level } else { 0 })
+
+  // These two have the same shape and light. Wherever one is sinking, the other is rising.
+  gongs = [gong_at(levels, phase: phase), gong_at(levels, phase: -phase)]
+  pictures = gongs.map(gong => painted(gong))
+  lively = spread.filter(spot => pattern.shape(spot).abs() > 0.3)
+  expect lively.size > 50
+  for spot in lively {
+    var later = copy gongs[0]
+    later.ring(0.001)
+    (sinking, rising) = if later.height_at(spot) < gongs[0].height_at(spot) {
+      (0, 1)
+    } else {
+      (1, 0)
+    }
+
+    expect gain_from_landing(gongs[sinking], spot, pattern) > 0.0
+    expect gain_from_landing(gongs[rising], spot, pattern) < 0.0
+
+    point = on_metal(gongs[0], spot)
+    differences = pictures.map(pixels => difference(pixel_at(pixels, point), color_seen(pattern)))
+    expect differences[sinking] < differences[rising]
+  }
+}
+
+test "loud metal has the color of the one pattern that a landing would feed, or else is bronze" {
+  tints: List<Pattern?> = [none, :halo, :seesaw, :clover, :star]
+  var seen = Set<Pattern?>()
+  for phases in [[1.2, 1.9, -1.3, 1.4], [-1.2, 1.3, 1.8, -1.9], [-1.9, 1.2, -1.4, -1.3]] {
+    var gong = Gong {}
+    for i, phase in phases { gong.waves[i] = Wave { strength: 0.9, phase } }
+    pixels = painted(gong)
+    for spot in spread {
+      fed = Pattern.all.filter(pattern => gain_from_landing(gong, spot, pattern) >= 0.0)
+      if fed.size > 1 or fed.any(pattern => pattern.shape(spot).abs() < 0.5) { continue }
+      pixel = pixel_at(pixels, on_metal(gong, spot))
+      expect tints.min_by(tint => difference(pixel, color_seen(tint))) == some(fed.first())
+      seen.add(fed.first())
+    }
+  }
+
+  expect seen.size == tints.size
 }

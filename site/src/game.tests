@@ -1,4 +1,4 @@
-import ./helpers { AnySpot }
+import ./helpers { AnyGong, AnySpot }
 
 // A stretch of play with the controls held one way.
 data Stretch { target: AnySpot, holds_dive: Bool, ticks: u8 }
@@ -20,6 +20,24 @@ test "the forecast is just what a dive then does" (stretches: List<Stretch>) {
   (forecast, landings) = (game.forecast(), game.landings)
   while game.landings == landings { game.step(Controls { holds_dive: true }) }
   expect game.last_landing == forecast
+}
+
+test "the forecast holds in the middle of a dive, and for a new press as she rebounds" {
+  var game = Game()
+  while game.landings < 3 {
+    var pressed = copy game
+    if pressed.flea.motion == :rebounding { pressed.flea.motion = :flying }
+    while pressed.landings == game.landings { pressed.step(Controls { holds_dive: true }) }
+    expect pressed.last_landing == game.forecast()
+    game.step(Controls { holds_dive: true })
+  }
+}
+
+test "the gong rings for just as long as the clock runs" (start: AnyGong, seen: AnySpot) {
+  var game = Game { gong: start.gong(), flea: Flea { height: 1.2 } }, alone = start.gong()
+  while game.seconds() < 2 { game.step(Controls {}) }
+  alone.ring(2.0)
+  expect game.gong.height_at(seen.spot()).is_near(alone.height_at(seen.spot()), 1e-9)
 }
 
 test "she never falls through the gong or flies out of sight" (stretches: List<Stretch>) {

@@ -66,6 +66,10 @@ fn difference(pixel: [u8], color: Rgb) -> F64 {
   (red / light - color.red / other).hypot(blue / light - color.blue / other)
 }
 
+fn alone(pattern: Pattern, level: Int, phase: F64) -> Gong {
+  gong_at(Pattern.all.map(other => if other == pattern { level } else { 0 }), phase: phase)
+}
+
 fn gain_from_landing(gong: Gong, spot: Spot, pattern: Pattern) -> F64 {
   var struck = copy gong
   struck.strike(spot, 0.01)
@@ -73,11 +77,13 @@ fn gain_from_landing(gong: Gong, spot: Spot, pattern: Pattern) -> F64 {
 }
 
 test "every pattern glows where it sinks, which is where a landing feeds it" {
-  (pattern, level, phase) = (each(Pattern.all), each(10, 90), each(0.9, 2.4))
-  levels = Pattern.all.map(other => if other == pattern { level } else { 0 })
+  pattern = each(Pattern.all)
+
+  // The last two are just after the metal turns, and just before it does.
+  (level, phase) = each((10, 0.9), (10, 2.4), (90, 0.9), (90, 2.4), (90, 0.3), (90, pi - 0.3))
 
   // These two have the same shape and light. Wherever one is sinking, the other is rising.
-  gongs = [gong_at(levels, phase: phase), gong_at(levels, phase: -phase)]
+  gongs = [alone(pattern, level, phase), alone(pattern, level, -phase)]
   pictures = gongs.map(gong => painted(gong))
   lively = spread.filter(spot => pattern.shape(spot).abs() > 0.3)
   expect lively.size > 50
@@ -116,4 +122,15 @@ test "loud metal has the color of the one pattern that a landing would feed, or 
   }
 
   expect seen.size == tints.size
+}
+
+test "a stronger pattern glows more deeply" {
+  pattern = each(Pattern.all)
+  spot = spread.max_by(it => pattern.shape(it)) else panic("there are spots")
+  var last = 1.0
+  for level in [0, 3, 10, 30, 90] {
+    pixel = pixel_at(painted(alone(pattern, level, pi / 2.0)), camera.project(spot))
+    expect difference(pixel, color_seen(pattern)) < last
+    last = difference(pixel, color_seen(pattern))
+  }
 }

@@ -66,3 +66,23 @@ test "starting over asks first" {
   dive(tab)
   expect levels(tab)[0] > 5
 }
+
+test "P and Escape pause and resume once for each press, and leave shortcuts to the browser" {
+  key = each("p", "escape")
+  tab = start_game()
+  tab.press("ctrl+{key}")
+  expect advice(tab) == "Feed Halo"
+  tab.key_down(key)
+  tab.key_repeat(key)
+  tab.key_up(key)
+  expect advice(tab) == "Paused"
+  tab.press(key)
+  expect advice(tab) == "Feed Halo"
+}
+
+test "leaving before the game has begun keeps the welcome" {
+  tab = open_tab("/")
+  tab.hide()
+  tab.show()
+  expect advice(tab) == "One flea. One enormous gong." and tab.is_visible("Play")
+}

@@ -4,7 +4,7 @@ import ./page_helpers { levels, place_of, start_game }
 with test_tabs
 
 test "a held key steers her, and she stops when it's let go" {
-  (key, direction) = each(("left", -1.0), ("d", 1.0))
+  (key, direction) = each(("left", -1.0), ("a", -1.0), ("right", 1.0), ("d", 1.0))
   tab = start_game()
   tab.key_down(key)
   wait(600ms)
@@ -17,7 +17,7 @@ test "a held key steers her, and she stops when it's let go" {
 }
 
 test "up steers her to the back of the gong, and down to the front" {
-  (key, direction) = each(("up", -1.0), ("s", 1.0))
+  (key, direction) = each(("up", -1.0), ("w", -1.0), ("down", 1.0), ("s", 1.0))
   tab = start_game()
   tab.key_down(key)
   wait(800ms)
@@ -57,6 +57,21 @@ test "the mouse button dives" {
   expect levels(tab) == [14, 0, 0, 0]
 }
 
+test "letting go of the mouse button ends the dive, and so does a pause" {
+  tab = start_game()
+  tab.point_at(css("#scene"), 500.0, 610.0)
+  tab.pointer_down()
+  if each(true, false) {
+    tab.pointer_up()
+  } else {
+    tab.press("p")
+    tab.press("p")
+  }
+
+  wait(500ms)
+  expect levels(tab) == [0, 0, 0, 0]
+}
+
 fn start_on_phone(width: Int, height: Int) -> BrowserTab {
   tab = open_blank_tab()
   tab.add_touch_screen()
@@ -78,11 +93,11 @@ test "a finger on the gong only steers, and a second one on the button dives" {
   expect levels(tab)[1] >= 3
 }
 
-test "an interrupted touch lets go of the dive button" {
+test "lifting the finger lets go of the dive button, and so does an interrupted touch" {
   tab = start_on_phone(390, 740)
   tab.finger_down("Hold to dive", 40.0, 20.0)
   expect tab.count(css(".held")) == 1
-  tab.cancel_touch()
+  if each(true, false) { tab.finger_up() } else { tab.cancel_touch() }
   expect tab.count(css(".held")) == 0
 }
 

@@ -133,11 +133,11 @@ async function click(label) {
   await skip(0.1)
 }
 
-// Switching to another window leaves this one in view, so only `blur` tells of it.
-async function leaveWindow() {
-  window.dispatchEvent(new FocusEvent("blur"))
-  await skip(0.1)
-}
+// A page test sends these two events together, but a browser may send only one.
+const waysToLeave = [
+  ["leaving the window", () => window.dispatchEvent(new FocusEvent("blur"))],
+  ["hiding the page", () => document.dispatchEvent(new Event("visibilitychange", { bubbles: true }))],
+]
 
 async function steerTo(target) {
   const { x, y } = target.matrixTransform(find("#scene").getScreenCTM())

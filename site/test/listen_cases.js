@@ -78,7 +78,7 @@ test("landings, breaking glass and a prize add no sound of their own", async () 
 
 const waysToSilence = [
   ["pausing", () => click("Pause"), () => click("Resume")],
-  ["leaving the window", leaveWindow, () => click("Resume")],
+  ...waysToLeave.map(([way, leave]) => [way, leave, () => click("Resume")]),
   ["the sound switch", () => click("Sound"), () => click("Sound")],
 ]
 

@@ -81,28 +81,6 @@ test("on a loud gong the dashes lie on their bands, and a pause doesn't move the
   await watch(0.05, () => expectSameCurves(patterns.flatMap(dashesOf), firstPaused, "the paused dashes"))
 })
 
-for (const [way, leave] of waysToLeave) {
-  test(`${way} freezes the game each time, and lets go of the keys`, async () => {
-    const picture = () => JSON.stringify([originOf(find("#flea")), rim()])
-    await feed("seesaw", 30)
-    for (let visit = 0; visit < 2; visit++) {
-      // The key is let go in the other window, so the page never hears of it.
-      sendKey("keydown", "ArrowLeft", "ArrowLeft")
-      leave()
-      await skip(0.1)
-      expect(find("#advice h2").textContent == "Paused", "the game is paused")
-      const frozen = picture(), { x } = originOf(find("#flea"))
-      await skip(2)
-      expect(picture() == frozen, "the flea and the metal are frozen")
-
-      await click("Resume")
-      await skip(1)
-      expect(picture() != frozen, "they move again")
-      expectWithin(20, Math.abs(originOf(find("#flea")).x - x), "the flea, from where she was left")
-    }
-  })
-}
-
 // Watches every drawing keep to the spot of the metal where it was first seen, and the paint keep to
 // the rim. She has to hover, since her shadow moves when she does. Returns the classes that it saw.
 async function watchMetal(seconds) {

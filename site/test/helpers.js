@@ -43,12 +43,14 @@ function runFrame(step) {
   for (const callback of callbacks) callback(milliseconds)
 }
 
+async function playFrame(step) {
+  runFrame(step)
+  await scheduler.postTask(() => {})
+}
+
 // Plays on without waiting for the screen.
 async function skip(seconds) {
-  for (let frame = 0; frame < Math.round(seconds * 10); frame++) {
-    runFrame(100)
-    await scheduler.postTask(() => {})
-  }
+  for (let frame = 0; frame < Math.round(seconds * 10); frame++) await playFrame(100)
 }
 
 async function skipUntil(condition) {

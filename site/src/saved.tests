@@ -1,4 +1,4 @@
-import test_tabs { BrowserTab, becomes_true, css, open_blank_tab, role, wait }
+import test_tabs { BrowserTab, becomes_true, css, open_blank_tab, open_tab, role, wait }
 import ./page_helpers { advice, place_of, shatter_glass }
 
 with test_tabs
@@ -51,4 +51,49 @@ test "the last prize stops the clock, and the quicker time is kept as the best" 
 
   if old_best == 200 { tab.click("Play again") } else { tab.reload() }
   expect tab.count(css(".glass")) == 7 and tab.count(css("#finale")) == 0
+}
+
+const all_seven = `["sugar","cherry","key","feather","gem","moon","crown"]`
+
+fn clock_on_next_visit() -> List<Text> { open_tab("/").texts(role(:timer)) }
+
+fn play_for(tab: BrowserTab, button: Str, time: Duration) {
+  tab.set_frame_rate(10)
+  tab.click(button)
+  wait(time)
+  tab.click("Pause")
+}
+
+test "with two tabs, the one that was played last is kept" {
+  (first, second) = (open_tab("/"), open_tab("/"))
+  play_for(first, "Play", 3500ms)
+  expect clock_on_next_visit() == ["0:03"]
+  play_for(second, "Play", 1500ms)
+  expect clock_on_next_visit() == ["0:01"]
+  play_for(first, "Resume", 200ms)
+  second.reload()
+  expect clock_on_next_visit() == ["0:03"]
+}
+
+test "a first win is the best time, and a tab that was already open doesn't lose it" {
+  other = open_tab("/")
+  winner = resume("\{\"progress\":\{\"collected\":{all_seven},\"seconds\":300}}")
+  expect winner.texts(css("#finale p")) == ["All seven in 5:00. Your best is 5:00."]
+
+  // Both are playing now.
+  play_for(other, "Play", 1500ms)
+  expect other.stored(:local, "game")
+    == `{"progress":{"collected":[],"seconds":1},"best_seconds":300}`
+}
+
+test "the game goes on when the browser can't save it" {
+  tab = open_tab("/")
+  tab.set_storage_full(true)
+  play_for(tab, "Play", 2500ms)
+  expect tab.texts(role(:timer)) == ["0:02"]
+}
+
+test "the sound switch is kept for the next visit" {
+  open_tab("/").click("Sound")
+  expect open_tab("/").attribute("Sound", "aria-pressed") == "false"
 }

@@ -38,6 +38,13 @@ test "on Halo's ring its tag says still, and a dive there leaves it silent" {
   expect levels(tab).map(level => level > 0) == [false, true, false, false]
 }
 
+test "just off Halo's ring its tag doesn't say still, though a dive would add less than a level" {
+  tab = start_game()
+  tab.point_at(css("#scene"), 500.0 + 0.645 * 440.0, 610.0)
+  wait(1s)
+  expect tab.texts(css(".change"))[0] == "0"
+}
+
 test "the flash of a landing rides the metal with her shadow" {
   tab = start_game()
   dive(tab)

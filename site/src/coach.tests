@@ -22,6 +22,12 @@ test "the quietest mixture that frees a prize also throws her up to it" (prize: 
   expect throw_height(gong, liveliest_spot(gong)) > prize.height
 }
 
+test "the coach's words say which way to go" {
+  (advice, headline, arrow) =
+    each((Advice.feed(:star), "Feed Star", "▲"), (Advice.damp(:halo), "Hush Halo", "▼"))
+  expect advice.headline() == headline and advice.detail().ends_with("tag shows {arrow}.")
+}
+
 // Does what the coach says, using only what the page shows.
 fn obey(game: Game, prize: Prize) -> Controls {
   advice = advise(game, prize)
@@ -62,6 +68,20 @@ test "a slow player who obeys the coach wins every prize" {
   }
 
   expect game.is_won() and game.prize_count() == 7
+}
+
+test "when a freed prize is out of reach, the coach asks for more sound, and any will do" {
+  var game = Game()
+  while game.stage(:sugar) != :bare { game.step(obey(game, :sugar)) }
+  for _ in 0..120 * ticks_per_second { game.step(Controls {}) }
+  expect advise(game, :sugar).headline() == "Louder!"
+
+  // The cherries' mixture is Seesaw alone, which is no part of the sugar cube's.
+  while game.stage(:cherry) != :bare { game.step(obey(game, :cherry)) }
+  while not game.has(:sugar) {
+    expect not Prize.sugar.rings_with(game.gong) and game.seconds() < 300
+    game.step(obey(game, :sugar))
+  }
 }
 
 test "diving at random doesn't build a roar" {

@@ -1,4 +1,4 @@
-import test_tabs { css, wait }
+import test_tabs { BrowserTab, css, wait }
 import ./page_helpers { dive, levels, start_game }
 
 with test_tabs
@@ -24,4 +24,23 @@ test "the meters say and show what the first prize needs" {
     band => [band.x - track.x, band.width].map(length => (100.0 * length / track.width).round())
   )
   expect percents == [[40.0, 60.0], [0.0, 30.0], [0.0, 30.0], [0.0, 30.0]]
+}
+
+// The ends of each straight line in a pattern's diagram, which has the gong's radius as its unit.
+fn diagram_lines(tab: BrowserTab, pattern: Str) -> List<List<F64>> {
+  lines = ".meter[data-pattern={pattern}] line"
+  List.filled_by(tab.count(css(lines)), i => ["x1", "y1", "x2", "y2"].map(name => {
+    number =
+      tab.attribute(css("{lines}:nth-of-type({i + 1})"), name)?.to_float() else panic("no end")
+    (100.0 * number).round() / 100.0
+  }))
+}
+
+test "each meter's diagram has its pattern's motionless lines" {
+  tab = start_game()
+  (across, front_to_back) = ([1.0, 0.0, -1.0, 0.0], [0.0, 1.0, 0.0, -1.0])
+  expect tab.attribute(css(".meter[data-pattern=halo] circle:not(.disc)"), "r") == "0.62"
+  expect diagram_lines(tab, "seesaw") == [front_to_back]
+  expect diagram_lines(tab, "clover") == [across, front_to_back]
+  expect diagram_lines(tab, "star") == [across, [0.5, 0.87, -0.5, -0.87], [-0.5, 0.87, 0.5, -0.87]]
 }

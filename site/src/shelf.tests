@@ -12,6 +12,11 @@ test "the right mixture frees a prize, and touching it collects it once" {
   expect tab.count(css(".need, .band")) == 0
   wait(3s)
   expect tab.texts(css("#count")) == ["0 of 7 prizes"] and advice(tab) == "Grab the sugar cube"
+  expect tab.is_enabled("Go for the sugar cube")
+
+  // The ring is under the prize, on metal that only Halo is moving, by less than 3 units.
+  ring = place_of(tab, ".prize-ring")
+  expect ring.x == 412.0 and ring.y.is_near(522.0, 3.0)
 
   // Pointing at the prize itself does as well as pointing at the ring under it.
   target = place_of(tab, each(".prize-ring", "[data-prize=sugar]"))

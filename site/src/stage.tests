@@ -55,3 +55,24 @@ test "random clicking and typing never breaks the page" {
   tab.run_random_steps(30)
   expect levels(tab).size == 4
 }
+
+test "a pattern has one color on its lines, meter, tag and light, and the light follows its level" {
+  tab = start_game()
+  tab.point_at(css("#scene"), 860.0, 660.0)
+  wait(900ms)
+  dive(tab)
+  colors = [
+    ("halo", "#45dcff", "rgb(69, 220, 255)"),
+    ("seesaw", "#ff62a8", "rgb(255, 98, 168)"),
+    ("clover", "#7df069", "rgb(125, 240, 105)"),
+    ("star", "#a98cff", "rgb(169, 140, 255)"),
+  ]
+  for i, (name, hex, rgb) in colors {
+    expect tab.attribute(css(".lines[data-pattern={name}]"), "stroke") == hex
+    expect tab.attribute(css(".meter[data-pattern={name}]"), "style") == "color: {rgb};"
+    expect tab.attribute(css(".tag[data-pattern={name}]"), "style") == "color: {rgb};"
+    light = tab.attribute(css(".theater > div:nth-child({i + 1})"), "style") else ""
+    opacity = F64(levels(tab)[i] / 2) / 100.0
+    expect light.starts_with("color: {rgb};") and light.ends_with("opacity: {opacity};")
+  }
+}

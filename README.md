@@ -20,26 +20,38 @@ It's written in Stet, whose pages are experimental. It has only been tried in Ch
 
 ## The rules that it keeps
 
+Distances are in percent of the gong's radius. A proof about one allows a billionth of the radius for rounding.
+
 **The sound and the visible surface come from the same pattern strengths.** One value holds them, and the page makes no sound but the gong's.
-- Proved: the volume that's worked out for a pattern's note equals its strength, and is above zero whenever its wave lifts or lowers the metal.
-- Only tested: the speaker is given the levels that the meters show, and the painted metal and its outlines lie where the strengths put them. No test listens to the oscillators.
+- Proved: whenever the page gives the speaker its volumes, each pattern's is that pattern's strength in the game at that moment. It gives none in a pause or with the sound off. A volume is above zero whenever its wave lifts or lowers the metal, and a meter's level is the strength, rounded.
+- Checked by the compiler: only speaker.stet can use the browser's audio, only sound.stet can give it volumes, and no markup can load a recording.
+- Only tested: that the speaker is told of every change, and what it then does. A script listens to the built game from a whisper to a roar. Each note is at its own pitch and as loud as its meter says, to within about 2 levels, except that a loud gong is turned down as a whole. Each one's strongest overtone is measured too, but not the rest. A pause, leaving and the sound switch bring silence.
+- Only tested: the metal's height, its paint and its outlines follow the strengths. Each pattern glows in its own color where it's sinking, which is where a landing feeds it.
 
 **A landing on a pattern's motionless line adds nothing to that pattern.**
-- Proved: such a landing leaves the pattern exactly as it was. Whatever the player does, no pattern grows in a tick that ends with the flea over one of its lines.
-- Only tested: which spots count as being on a line, that the metal is still there, and that the lines are drawn there.
+- Proved: a spot on the gong counts as being on a line just when it's within 2% of it. Halo's is a ring at 62%, and Seesaw, Clover and Star have one, two and three diameters, evenly spaced. A pattern's shape is still on its lines, and moves everywhere that doesn't count as one.
+- Proved: a landing on a line leaves the pattern exactly as it was. Whatever the player does, no pattern grows in a tick that ends with the flea over one of its lines, or in a tick with no landing.
+- Only tested: the lines are drawn in those places. A landing anywhere else does feed or damp the pattern, and the gong rings and fades, as a plain model of four springs does.
 
 **Everything on the gong shows the same moment of its motion,** so a dashed line is seen where its pattern is motionless, however loud the gong.
 - Only tested: in consecutive frames of the built game, from a whisper to a roar, each line, groove, rope, cross, ring, flash and shadow stays within 1 unit of its spot of the metal, in a picture 1000 wide. The painted metal ends within 3 of the rim.
 
 **Each prize is collected once, and only by touching it.**
-- Proved: in play, a prize is collected exactly when it's out of its glass and the flea touches it, and then it stays collected. A new game has none. The progress that's made for saving lists just the collected prizes, and a resumed game has just those listed.
-- Only tested: how close counts as touching, the count on the shelf, and the trip through the browser's storage.
+- Proved: she touches a prize just when she's within 9% of it in a straight line, and never from a height of 35% or less. Her own hop is 26%.
+- Proved: in play, a prize is collected exactly when it's out of its glass and she touches it, and then it stays collected. No method of a game, even a later one, can take a prize back or give one that she isn't touching. A new game has none. The progress that's made for saving lists just the collected prizes, and a resumed game has just those listed.
+- Only tested: prizes are drawn where they hang, the count on the shelf, that starting over asks first, and the trip through the browser's storage, with one tab or two.
 
 **Each prize needs a different mixture.**
-- Proved: glass breaks only while the gong sounds its mixture, and no sound is the mixture of two prizes.
-- Only tested: the right mixture does break the glass, and every prize can be won. A simulated player who obeys the coach wins all seven.
+- Proved: glass breaks on the 90th tick in a row that the gong sounds its mixture, and at no other time. No sound is the mixture of two prizes.
+- Only tested: which patterns and levels make up each mixture, and that every prize can be won. A simulated player who obeys the coach wins all seven.
 
-The rest is only tested: feeding and damping, the flea's flight, the tags' forecast, that they're clear of her shadow and in view, the controls and the layout on a phone.
+**She can't leave the gong, and the clock stops at the last prize.**
+- Proved: she starts over the gong and stays within 95% of its center, for any steering whose numbers are under a million. The clock counts every tick until the last prize, and none after it.
+- Only tested: the steering that keys and pointers give, and that there are 120 ticks in a second at slow and fast frame rates.
+
+The rest is only tested: the flea's flight, pausing, the coach, the tags' forecast, that they're clear of her shadow and in view, the controls and the layout on a phone. No rule rests on a check at run time.
+
+The two proofs about what the page gives the speaker assume Stet's experimental model of a page. The others are about plain functions.
 
 ## The code
 
@@ -52,6 +64,12 @@ The game is all in site/src.
 | State | session, input, saved, sound, speaker |
 | Views | app, which starts the page, and the other files |
 
-Page tests finish every CSS transition before they measure, so they can't see a drawing that lags. site/test/frames.py can, since it drives Chromium itself and reads each frame as it's shown.
+The scripts in site/test drive Chromium themselves, to check what a page test can't. To run one alone, use `stet build` and then `SITE=site/tmp/site site/test/listen.py`.
+
+| | |
+|-|-|
+| frames.py | Reads each frame as it's shown. A page test finishes every CSS transition first, so it can't see a drawing that lags. |
+| listen.py | Renders the game's own Web Audio graph offline, and measures its notes. No real loudspeaker or phone is involved, so a phone's suspending of the sound is imitated. |
+| timing.py | Gives frames exact lengths, and sends the events for leaving the window and hiding the page one at a time. |
 
 The page uses Stet's look, icons, dialog and tooltips. It leaves out widgets/shortcuts, which reports presses where the game needs held keys, and widgets/toasts, since the coach's banner gives the news where the player is already looking. The tags don't use widgets/floating, which follows its anchor and keeps to the window, where they hold still inside the picture.

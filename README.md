@@ -30,7 +30,7 @@ Distances are in percent of the gong's radius. A proof about one allows a billio
 
 **A landing on a pattern's motionless line adds nothing to that pattern.**
 - Proved: a spot on the gong counts as being on a line just when it's within 2% of it. Halo's is a ring at 62%, and Seesaw, Clover and Star have one, two and three diameters, evenly spaced. A pattern's shape is still on its lines, and moves everywhere that doesn't count as one.
-- Proved: a landing on a line leaves the pattern exactly as it was. Whatever the player does, no pattern grows in a tick that ends with the flea over one of its lines, or in a tick with no landing.
+- Proved: a landing on a line leaves the pattern exactly as it was. Whatever the player does, no pattern grows in a tick that ends with the flea over one of its lines, or in a tick that counts no landing.
 - Only tested: the lines are drawn in those places. A landing anywhere else does feed or damp the pattern, and the gong rings and fades, as a plain model of four springs does.
 
 **Everything on the gong shows the same moment of its motion,** so a dashed line is seen where its pattern is motionless, however loud the gong.
@@ -49,7 +49,7 @@ Distances are in percent of the gong's radius. A proof about one allows a billio
 - Proved: she starts over the gong and stays within 95% of its center, for any steering whose numbers are under a million. The clock counts every tick until the last prize, and none after it.
 - Only tested: the steering that keys and pointers give, and that there are 120 ticks in a second at slow and fast frame rates.
 
-The rest is only tested: the flea's flight, pausing, the coach, the tags' forecast, that they're clear of her shadow and in view, the controls and the layout on a phone. No rule rests on a check at run time.
+The rest is only tested: the flea's flight, pausing, the coach, the tags' forecast, that they're clear of her shadow and in view, the controls and the layout on a phone. Checked at run time: that the gong never rings backward in time, and the indexes and ranges that the compiler couldn't prove.
 
 The two proofs about what the page gives the speaker assume Stet's experimental model of a page. The others are about plain functions.
 

@@ -1,4 +1,4 @@
-import ./helpers { gong_at }
+import ./helpers { AnyGong, AnySpot, gong_at }
 
 const dive = Controls { holds_dive: true }
 
@@ -39,6 +39,16 @@ test "she's thrown as high as the metal under her vibrates" {
   expect peak_of_throw(gong_at([80]), Spot {}).is_near(0.74, 0.01)
   expect peak_of_throw(gong_at([0, 100, 100, 100]), Spot {}).is_near(0.26, 0.01)
   expect peak_of_throw(gong_at([100, 100, 100, 100]), Spot { x: 0.8, y: 0.45 }).is_near(1.2, 0.01)
+}
+
+test "any landing throws her by the swing that it leaves at that spot" (
+  start: AnyGong,
+  at: AnySpot,
+) {
+  var gong = start.gong(), flea = Flea { spot: at.spot() }
+  flea.bounce(edit gong)
+  while flea.climb > 0.0 { flea.fly(Controls {}) }
+  expect flea.height.is_near(min(0.26 + 0.6 * gong.swing_at(at.spot()), 1.2), 0.01)
 }
 
 test "she settles over the spot that she's steered to" {

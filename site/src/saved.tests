@@ -75,6 +75,23 @@ test "with two tabs, the one that was played last is kept" {
   expect clock_on_next_visit() == ["0:03"]
 }
 
+const two_prizes = `{"progress":{"collected":["sugar","key"],"seconds":58}}`
+
+test "a tab that was opened earlier doesn't erase the prizes that were won since" {
+  earlier = open_tab("/")
+  resume(two_prizes).close()
+  play_for(earlier, "Play", 1500ms)
+  expect open_tab("/").texts(css("#count")) == ["2 of 7 prizes"]
+}
+
+test "a tab with a finished game doesn't erase the next game's prizes" {
+  finished = resume("\{\"progress\":\{\"collected\":{all_seven},\"seconds\":300}}")
+  finished.click("Pause")
+  resume(two_prizes).close()
+  play_for(finished, "Resume", 1500ms)
+  expect open_tab("/").texts(css("#count")) == ["2 of 7 prizes"]
+}
+
 test "a first win is the best time, and a tab that was already open doesn't lose it" {
   other = open_tab("/")
   winner = resume("\{\"progress\":\{\"collected\":{all_seven},\"seconds\":300}}")

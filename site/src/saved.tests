@@ -1,5 +1,6 @@
 import test_tabs { BrowserTab, becomes_true, css, open_blank_tab, open_tab, role, wait }
 import ./page_helpers { advice, place_of, shatter_glass }
+import ./prizes { Prize }
 
 with test_tabs
 
@@ -90,6 +91,46 @@ test "a tab with a finished game doesn't erase the next game's prizes" {
   resume(two_prizes).close()
   play_for(finished, "Resume", 1500ms)
   expect open_tab("/").texts(css("#count")) == ["2 of 7 prizes"]
+}
+
+// Playing for a prize would take too long, so this puts it in the save and carries on from there.
+fn play_with_prizes(tab: BrowserTab, count: Int) {
+  names = Prize.all[..count].map(prize => "\"{prize.name}\"").join(",")
+  tab.store(:local, "game", "\{\"progress\":\{\"collected\":[{names}]}}")
+  tab.reload()
+  play_for(tab, "Play", 200ms)
+}
+
+type Turn = reload | play | start_over | win_a_prize
+
+// Returns how many prizes the next visit should have. The seventh ends the game.
+fn take_turn(tab: BrowserTab, turn: Turn, prizes_before: Int) -> Int {
+  match turn {
+    :reload => tab.reload()
+    :play => play_for(tab, css(".stage > button"), 1200ms)
+    :start_over => {
+      tab.click("Start over")
+      play_for(tab, "Yes, start over", 200ms)
+      return 0
+    }
+    :win_a_prize => {
+      play_with_prizes(tab, prizes_before + 1)
+      return (prizes_before + 1) % 7
+    }
+  }
+
+  prizes_before
+}
+
+test "whatever two tabs have done, going back to the first changes no prize" {
+  set_time_limit(2m)
+  (first, second) = (open_tab("/"), open_tab("/"))
+  play_with_prizes(first, 6)
+  var kept = take_turn(first, each(:reload, :play, :start_over, :win_a_prize), 6)
+  kept = take_turn(second, each(:play, :start_over, :win_a_prize), kept)
+  kept = take_turn(first, :play, kept)
+  second.reload()
+  expect second.texts(css("#count")) == ["{kept} of 7 prizes"]
 }
 
 test "a first win is the best time, and a tab that was already open doesn't lose it" {

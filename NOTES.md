@@ -9,6 +9,7 @@ None.
 - A dashed line is seen where that pattern's motionless line is, however loud the gong.
 - Everything on the gong shows the same moment of its motion.
 - Each prize is collected once, and only by touching it.
+- Only starting over or winning takes a prize out of the save, whichever tab is played.
 - A prize needs its mixture because only that mixture shatters its glass. After that, any sound that throws her high enough will do.
 - No sound is the mixture of two prizes.
 - A landing's place and timing decide which patterns it feeds and damps, so one landing may feed them all.
@@ -25,5 +26,6 @@ None.
 - Leaving the window pauses the game. A pause freezes the metal and silences it.
 - If a phone has suspended the sound, any way back into play wakes it, including starting over.
 - The game runs at the same speed at 10 frames a second or more. A longer frame moves it on by only 0.1 seconds.
-- Collected prizes, the clock, the best time and the sound switch outlast a reload. The gong restarts from silence, and uncollected prizes go back in their glass. With two tabs, the one that was played last is kept.
+- Collected prizes, the clock, the best time and the sound switch outlast a reload. The gong restarts from silence, and uncollected prizes go back in their glass.
+- All tabs share one game. When one of them saves, the others pause and take up its game, as they would after a reload.
 - The clock stops at the last prize, and the next visit starts a new game.

@@ -39,7 +39,7 @@ Distances are in percent of the gong's radius. A proof about one allows a billio
 **Each prize is collected once, and only by touching it.**
 - Proved: she touches a prize just when she's within 9% of it in a straight line, and never from a height of 35% or less. Her own hop is 26%.
 - Proved: in play, a prize is collected exactly when it's out of its glass and she touches it, and then it stays collected. No method of a game, even a later one, can take a prize back or give one that she isn't touching. A new game has none. The progress that's made for saving lists just the collected prizes, and a resumed game has just those listed.
-- Only tested: prizes are drawn where they hang, the count on the shelf, that starting over asks first, and the trip through the browser's storage, with one tab or two.
+- Only tested: prizes are drawn where they hang, the count on the shelf, that starting over asks first, the trip through the browser's storage, and that tabs share one game, so that an old one can't erase a prize.
 
 **Each prize needs a different mixture.**
 - Proved: glass breaks on the 90th tick in a row that the gong sounds its mixture, and at no other time. No sound is the mixture of two prizes.

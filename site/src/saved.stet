@@ -6,7 +6,9 @@ import ./game { Progress }
 data Saved { progress: Progress = Progress {}, best_seconds: u32? = none }
 Saved is Json
 
-live slot = storage.slot("game", Saved {})
+pub var saves_by_other_tabs = 0
+
+live slot = storage.slot("game", Saved {}, on.outside_change: @saves_by_other_tabs += 1)
 
 pub live progress = @slot.value.progress
 pub live best_seconds = @slot.value.best_seconds

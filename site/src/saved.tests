@@ -1,5 +1,5 @@
 import test_tabs { BrowserTab, becomes_true, css, open_blank_tab, open_tab, role, wait }
-import ./page_helpers { advice, place_of, shatter_glass }
+import ./page_helpers { advice, dive, levels, place_of, shatter_glass, start_game }
 import ./prizes { Prize }
 
 with test_tabs
@@ -65,15 +65,36 @@ fn play_for(tab: BrowserTab, button: Str, time: Duration) {
   tab.click("Pause")
 }
 
-test "with two tabs, the one that was played last is kept" {
+test "each of two tabs carries on from where the other stopped" {
+  set_time_limit(2m)
   (first, second) = (open_tab("/"), open_tab("/"))
   play_for(first, "Play", 3500ms)
   expect clock_on_next_visit() == ["0:03"]
   play_for(second, "Play", 1500ms)
-  expect clock_on_next_visit() == ["0:01"]
-  play_for(first, "Resume", 200ms)
+  expect clock_on_next_visit() == ["0:04"]
+  play_for(first, "Resume", 1200ms)
   second.reload()
-  expect clock_on_next_visit() == ["0:03"]
+  expect clock_on_next_visit() == ["0:05"]
+}
+
+test "when two tabs are set playing, the one that saves first pauses the other" {
+  (first, second) = (open_tab("/"), open_tab("/"))
+  for tab in [first, second] {
+    tab.set_frame_rate(10)
+    tab.click("Play")
+    wait(300ms)
+  }
+
+  wait(3s)
+  expect advice(first) == "Feed Halo" and advice(second) == "Paused"
+  expect first.texts(role(:timer)) == ["0:03"] and second.texts(role(:timer)) == ["0:03"]
+}
+
+test "a tab that's opened but not played leaves the gong ringing" {
+  tab = start_game()
+  dive(tab)
+  open_tab("/").click("Sound")
+  expect advice(tab) == "Feed Halo" and levels(tab) == [14, 0, 0, 0]
 }
 
 const two_prizes = `{"progress":{"collected":["sugar","key"],"seconds":58}}`
@@ -138,7 +159,6 @@ test "a first win is the best time, and a tab that was already open doesn't lose
   winner = resume("\{\"progress\":\{\"collected\":{all_seven},\"seconds\":300}}")
   expect winner.texts(css("#finale p")) == ["All seven in 5:00. Your best is 5:00."]
 
-  // Both are playing now.
   play_for(other, "Play", 1500ms)
   expect other.stored(:local, "game")
     == `{"progress":{"collected":[],"seconds":1},"best_seconds":300}`
@@ -148,6 +168,8 @@ test "the game goes on when the browser can't save it" {
   tab = open_tab("/")
   tab.set_storage_full(true)
   play_for(tab, "Play", 2500ms)
+  tab.hide()
+  tab.show()
   expect tab.texts(role(:timer)) == ["0:02"]
 }
 

@@ -75,6 +75,15 @@ task save {
   if @game.is_won() { saved.keep_win(@progress.seconds) } else { saved.keep_progress(@progress) }
 }
 
+// Every tab shows the same game. One that fell behind would save over the prizes won since.
+task follow_other_tabs {
+  run while saved.saves_by_other_tabs > 0
+  restart on saved.saves_by_other_tabs
+
+  pause()
+  @game = Game.resume(saved.progress)
+}
+
 // A key that's let go in another window is never reported, so leaving this one pauses the game.
 task pause_when_away {
   loop {

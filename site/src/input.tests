@@ -101,6 +101,11 @@ test "lifting the finger lets go of the dive button, and so does an interrupted 
   expect tab.count(css(".held")) == 0
 }
 
+test "the dive button is in view on a small phone, between the browser's own bars" {
+  button = start_on_phone(375, 553).bounding_box("Hold to dive")
+  expect button.y + button.height <= 553.0
+}
+
 test "a phone shows the stage, the meters and the dive button without scrolling" {
   (width, height) = each((360, 640), (390, 740), (740, 360))
   tab = start_on_phone(width, height)

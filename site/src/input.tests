@@ -106,11 +106,29 @@ test "the dive button is in view on a small phone, between the browser's own bar
   expect button.y + button.height <= 553.0
 }
 
-test "a phone shows the stage, the meters and the dive button without scrolling" {
-  (width, height) = each((360, 640), (390, 740), (740, 360))
-  tab = start_on_phone(width, height)
-  expect not tab.overflows_horizontally(css("html, aside"))
-  for box in tab.bounding_boxes(css("#scene, .meter")) + [tab.bounding_box("Hold to dive")] {
-    expect box.y >= -0.5 and box.y + box.height <= F64(height) + 0.5
+// These have the sizes of phones and tablets, and both sides of each limit in the style sheets.
+const widths = [320, 360, 375, 390, 430, 568, 600, 601, 740, 768, 1024]
+const heights = [280, 360, 500, 501, 553, 600, 640, 700, 701, 740, 954, 1300]
+
+fn is_playable(tab: BrowserTab, height: Int) -> Bool {
+  boxes = tab.bounding_boxes(css("#scene, .meter")) + [tab.bounding_box("Hold to dive")]
+  boxes.all(box => box.y >= -0.5 and box.y + box.height <= F64(height) + 0.5)
+    and tab.bounding_box(css("#scene")).width >= 200.0
+    and not tab.overflows_horizontally(css("html, aside"))
+}
+
+test "any touch screen shows the stage, the meters and the dive button without scrolling" {
+  set_time_limit(2m)
+  tab = start_on_phone(390, 740)
+  var misfits = List<(Int, Int)>()
+  for width in widths {
+    for height in heights {
+      // No phone is this small both ways.
+      if max(width, height) < 500 { continue }
+      tab.resize(width, height)
+      if not is_playable(tab, height) { misfits.push((width, height)) }
+    }
   }
+
+  expect misfits == []
 }

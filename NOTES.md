@@ -18,6 +18,7 @@ None.
 - A landing is on a line if it's within 2% of the gong's radius of it.
 - Her shadow, the crosses, a prize's ring and a landing's flash are flat. Each rises and sinks with the metal under its middle.
 - The tags never cover her shadow, and are wholly in view. They hold still under the lowest that it can sink, or go beside it where there's no room, as at the front edge on a phone.
+- A touch screen shows the stage, the meters and the dive button without scrolling. If it's short, the stage shrinks.
 - A pattern's level stops at 100, and halves in 35 seconds if it's left alone.
 - A mixture needs some patterns at the prize's level or more, and the rest at 30 or less, for 0.75 seconds. It goes by the rounded numbers on the meters.
 - Any globe shatters for its mixture, whichever prize is chosen. She passes through unbroken glass and takes nothing.

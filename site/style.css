@@ -6,6 +6,9 @@
   --font-heading: "Iowan Old Style", "Palatino Linotype", Palatino, Georgia, serif;
   --gold: #ffd583;
   --panel-width: 21.5rem;
+
+  /* From the top of the panel to just under the dive button. */
+  --controls-height: 25.5rem;
 }
 
 body { background: #12070d }
@@ -62,9 +65,21 @@ h1 { font-size: 1.75rem }
   aside { border: 0 }
 }
 
+/* With a dive button, the stage only gets the height that the controls leave it. */
+@media (max-aspect-ratio: 1) and (any-pointer: coarse) {
+  .theater {
+    grid-template-columns: min(100%, 64dvh, (100dvh - 2rem - var(--controls-height)) * 1000 / 860);
+  }
+}
+
+/* The meters are closer together on a short screen. */
+@media (max-height: 700px) {
+  :root { --controls-height: 21.75rem }
+}
+
 /* On a phone, the meters and the dive button have to fit without scrolling. */
 @media (max-width: 600px), (max-height: 500px) {
-  :root { --panel-width: 19rem }
+  :root { --panel-width: 19rem; --controls-height: 17.5rem }
   aside { gap: 0.7rem; padding: 0.6rem 1rem }
   aside > header { order: 1 }
   .call-to-play { padding: 0.45rem 1.8rem; font-size: 1.1rem }

@@ -1,7 +1,11 @@
 section {
   position: absolute;
-  inset: max(15%, 4.2rem) 0 auto;
+
+  /* It ends above Resume. Over a small stage, the row of prizes shrinks to make room. */
+  inset: max(15%, 4.2rem) 0 calc(29% + 1.8rem);
   display: grid;
+  grid-template-rows: minmax(0, max-content) auto auto;
+  align-content: start;
   gap: 1.6vmin;
   justify-items: center;
   pointer-events: none;
@@ -10,7 +14,7 @@ section {
   animation: appear 0.6s 1s both;
 }
 
-svg { width: 62vmin; height: auto }
+svg { width: 62vmin; height: auto; max-height: 100% }
 p { margin: 0; color: #fff3e0; font: clamp(0.95rem, 3vmin, 1.6rem) var(--font-heading) }
 button { pointer-events: auto }
 

@@ -1,5 +1,5 @@
 import test_tabs { BrowserTab, css, open_blank_tab, wait }
-import ./page_helpers { levels, place_of, start_game }
+import ./page_helpers { all_seven, levels, place_of, start_game }
 
 with test_tabs
 
@@ -117,18 +117,38 @@ fn is_playable(tab: BrowserTab, height: Int) -> Bool {
     and not tab.overflows_horizontally(css("html, aside"))
 }
 
-test "any touch screen shows the stage, the meters and the dive button without scrolling" {
-  set_time_limit(2m)
-  tab = start_on_phone(390, 740)
+fn sizes_that_fail(tab: BrowserTab, fits: fn(Int) -> Bool) -> List<(Int, Int)> {
   var misfits = List<(Int, Int)>()
   for width in widths {
     for height in heights {
       // No phone is this small both ways.
       if max(width, height) < 500 { continue }
       tab.resize(width, height)
-      if not is_playable(tab, height) { misfits.push((width, height)) }
+      if not fits(height) { misfits.push((width, height)) }
     }
   }
+
+  misfits
+}
+
+test "any touch screen shows the stage, the meters and the dive button without scrolling" {
+  set_time_limit(2m)
+  tab = start_on_phone(390, 740)
+  expect sizes_that_fail(tab, height => is_playable(tab, height)) == []
+}
+
+test "on any touch screen, Play again is clear of Resume" {
+  set_time_limit(2m)
+  tab = start_on_phone(390, 740)
+  tab.store(:local, "game", "\{\"progress\":\{\"collected\":{all_seven}}}")
+
+  // Resume is where Play was, so a tap that came sooner would be dropped as half of a double tap.
+  wait(1s)
+  tab.tap("Resume")
+  tab.press("p")
+  misfits = sizes_that_fail(tab, _ => {
+    not tab.bounding_box("Play again").overlaps(tab.bounding_box("Resume"))
+  })
 
   expect misfits == []
 }

@@ -2,6 +2,9 @@
 import test_tabs { BrowserTab, becomes_true, css, open_tab, wait }
 import ./camera { Point }
 
+// The prizes of a finished game, as they're saved.
+pub const all_seven = `["sugar","cherry","key","feather","gem","moon","crown"]`
+
 pub fn start_game() -> BrowserTab {
   tab = open_tab("/")
   tab.set_frame_rate(10)

@@ -1,5 +1,5 @@
 import test_tabs { BrowserTab, becomes_true, css, open_blank_tab, open_tab, role, wait }
-import ./page_helpers { advice, dive, levels, place_of, shatter_glass, start_game }
+import ./page_helpers { advice, all_seven, dive, levels, place_of, shatter_glass, start_game }
 import ./prizes { Prize }
 
 with test_tabs
@@ -53,8 +53,6 @@ test "the last prize stops the clock, and the quicker time is kept as the best" 
   if old_best == 200 { tab.click("Play again") } else { tab.reload() }
   expect tab.count(css(".glass")) == 7 and tab.count(css("#finale")) == 0
 }
-
-const all_seven = `["sugar","cherry","key","feather","gem","moon","crown"]`
 
 fn clock_on_next_visit() -> List<Text> { open_tab("/").texts(role(:timer)) }
 

@@ -45,6 +45,17 @@ test "letting go of Space after pausing in a dive doesn't press Resume" {
   expect advice(tab) == "Paused"
 }
 
+test "Space presses Resume, after leaving the page in a dive" {
+  tab = start_game()
+
+  // It's let go in the other window, so the page never hears of it.
+  tab.key_down("space")
+  tab.hide()
+  tab.show()
+  tab.press("space")
+  expect advice(tab) == "Feed Halo"
+}
+
 test "Space dives, and doesn't press the button that was last clicked" {
   tab = start_game()
   tab.click("Sound")

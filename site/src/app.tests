@@ -56,6 +56,27 @@ test "Space presses Resume, after leaving the page in a dive" {
   expect advice(tab) == "Feed Halo"
 }
 
+test "whatever was down on leaving is let go, and one press plays on" {
+  set_time_limit(2m)
+  tab = start_game()
+  if each(some("space"), some("left"), none) is some(key) {
+    tab.key_down(key)
+  } else {
+    tab.point_at(css("#scene"), 500.0, 610.0)
+    tab.pointer_down()
+  }
+
+  if each(false, true) { tab.press("p") }
+  tab.hide()
+  tab.show()
+  expect tab.count(css(".held")) == 0
+
+  tab.press(each("space", "enter", "escape"))
+  wait(500ms)
+  expect advice(tab) == "Feed Halo" and levels(tab) == [0, 0, 0, 0]
+  expect place_of(tab, "#flea").x == 500.0
+}
+
 test "Space dives, and doesn't press the button that was last clicked" {
   tab = start_game()
   tab.click("Sound")

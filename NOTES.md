@@ -24,7 +24,7 @@ None.
 - Any globe shatters for its mixture, whichever prize is chosen. She passes through unbroken glass and takes nothing.
 - A dive goes straight down, and hits harder the longer it is, up to a limit. If it's let go early, she lands lightly. If the key stays down, she dives again from the top of the next bounce.
 - She's thrown by how widely the metal vibrates where she lands, up to a limit, and can't leave the gong.
-- Leaving the window pauses the game. A pause freezes the metal and silences it.
+- Leaving the window pauses the game, and lets go of any keys. A pause freezes the metal and silences it.
 - If a phone has suspended the sound, any way back into play wakes it, including starting over.
 - The game runs at the same speed at 10 frames a second or more. A longer frame moves it on by only 0.1 seconds.
 - Collected prizes, the clock, the best time and the sound switch outlast a reload. The gong restarts from silence, and uncollected prizes go back in their glass.

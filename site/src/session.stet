@@ -84,10 +84,12 @@ task follow_other_tabs {
   @game = Game.resume(saved.progress)
 }
 
-// A key that's let go in another window is never reported, so leaving this one pauses the game.
+// A key that's let go in another window is never reported, so leaving this one pauses the game and
+// lets go of everything.
 task pause_when_away {
   loop {
     await Window.wait_for(["blur", "visibilitychange"])
     pause()
+    input.release_all()
   }
 }

@@ -1,5 +1,6 @@
 // How the flea flies, dives and bounces.
 import ./gong { Gong }
+import ./patterns { Pattern }
 import ./spot { Spot }
 
 // The rules move in fixed ticks, so the game is the same on every screen.
@@ -102,6 +103,11 @@ pub fn throw_height(gong: Gong, spot: Spot) -> F64 {
 }
 
 pub fn Flea.bounce(edit self, edit gong: Gong) {
+  // Landing on a pattern's line neither feeds nor damps it.
+  claim every pattern: Pattern {
+    if pattern.is_motionless_at(old @spot) { identical(gong.wave(pattern), old gong.wave(pattern)) }
+  }
+
   gong.strike(@spot, @force())
   @height = gong.height_at(@spot)
   @climb = (2.0 * gravity * (throw_height(gong, @spot) - @height)).sqrt()

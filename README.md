@@ -2,7 +2,7 @@
 
 A game in a web page. You bounce a flea across a huge gong, and build its sound from a whisper to a roar.
 
-The gong vibrates in four patterns, each with its own tone, color and motionless lines. The metal is shown 400 times slower than it sounds, and glows wherever a pattern is sinking. Landing on the glow feeds that pattern, and landing on its rising metal damps it. Seven prizes hang in glass globes, and each globe shatters for a different mixture. Then the gong has to throw her high enough to touch the prize.
+The gong vibrates in four patterns, each with its own tone, color and motionless lines. The metal is shown 400 times slower than it sounds, and glows wherever a pattern is sinking. Landing on the glow feeds that pattern, and landing on its rising metal damps it, unless it's barely moving. Seven prizes hang in glass globes, and each globe shatters for a different mixture. Then the gong has to throw her high enough to touch the prize.
 
 | | Mouse | Keys | Touch |
 |-|-|-|-|
@@ -37,9 +37,10 @@ Distances are in percent of the gong's radius. A proof about one allows a billio
 - Only tested: in consecutive frames of the built game, from a whisper to a roar, each line, groove, rope, cross, ring, flash and shadow stays within 1 unit of its spot of the metal, in a picture 1000 wide. The painted metal ends within 3 of the rim.
 
 **Each prize is collected once, and only by touching it.**
-- Proved: she touches a prize just when she's within 9% of it in a straight line, and never from a height of 35% or less. Her own hop is 26%.
+- Proved: she touches a prize just when she's within 9% of it in a straight line, and never from a height of 35% or less.
 - Proved: in play, a prize is collected exactly when it's out of its glass and she touches it, and then it stays collected. No method of a game, even a later one, can take a prize back or give one that she isn't touching. A new game has none. The progress that's made for saving lists just the collected prizes, and a resumed game has just those listed.
-- Only tested: prizes are drawn where they hang, the count on the shelf, that starting over asks first, the trip through the browser's storage, and that tabs share one game, so that an old one can't erase a prize.
+- Only tested: her own hop is 26%, prizes are drawn where they hang, and the shelf counts them.
+- Only tested: what's saved, and when the page swaps one game for another. Starting over asks first, and tabs share one game, so that an old tab can't erase a prize.
 
 **Each prize needs a different mixture.**
 - Proved: glass breaks on the 90th tick in a row that the gong sounds its mixture, and at no other time. No sound is the mixture of two prizes.
@@ -49,7 +50,7 @@ Distances are in percent of the gong's radius. A proof about one allows a billio
 - Proved: she starts over the gong and stays within 95% of its center, for any steering whose numbers are under a million. The clock counts every tick until the last prize, and none after it.
 - Only tested: the steering that keys and pointers give, and that there are 120 ticks in a second at slow and fast frame rates.
 
-The rest is only tested: the flea's flight, pausing, the coach, the tags' forecast, that they're clear of her shadow and in view, the controls and the layout on a phone. Checked at run time: that the gong never rings backward in time, and the indexes and ranges that the compiler couldn't prove.
+The rest is only tested: the flea's flight, pausing, the coach, the tags' forecast, that they're clear of her shadow and in view, the controls and the layout on phones and tablets. Checked at run time: that the gong never rings backward in time, and the indexes and ranges that the compiler couldn't prove.
 
 The two proofs about what the page gives the speaker assume Stet's experimental model of a page. The others are about plain functions.
 

@@ -18,7 +18,53 @@ It's written in Stet, whose pages are experimental. It has only been tried in Ch
     stet prove --thorough
     stet test --thorough --scripts    # needs Chromium and Python 3.10 or later
 
-## The rules that it keeps
+## The shows
+
+There are 999 shows, with the same gong, flea and prizes. Show 1 is set by hand: each mixture wants some patterns at the prize's own level or more, and the rest at 30 or less. The others are dealt from their numbers alone.
+- A dealt mixture wants each pattern hushed (30 or less), middle (40 to 60) or loud (70 or more).
+- The sugar cube and the cherries each want one pattern sounding, the key and the feather two, the sapphire and the moon three, and the crown four, at least two of them loud. At least three of a show's mixtures have a middle pattern.
+- No two shows have the same seven mixtures, and consecutive shows share two at most.
+- Prizes keep their heights, and hang over new spots within 85% of the center. In the picture, each globe is clear of the others and of the resting gong, and no higher than show 1's crown.
+
+## Rules that must always hold
+- The sound and the surface come from the same pattern strengths. So there are no sound effects.
+- A landing on a pattern's motionless line adds nothing to that pattern.
+- A dashed line is seen where that pattern's motionless line is, however loud the gong.
+- Everything on the gong shows the same moment of its motion.
+- A show is the same for everyone, and can be won.
+- In every show, each prize is collected once, and only by touching it where it hangs in that show.
+- Nothing done in one show changes another's prizes, clock or best time, whichever tabs are open.
+- Only starting a show over or winning it takes a prize out of its save, whichever tab is played.
+- A prize needs its mixture because only that mixture shatters its glass. After that, any sound that throws her high enough will do.
+- No sound is the mixture of two of a show's prizes.
+- A landing's place and timing decide which patterns it feeds and damps, so one landing may feed them all.
+
+## Other rules that a player would notice
+- A landing is on a line if it's within 2% of the gong's radius of it.
+- Her shadow, the crosses, a prize's ring and a landing's flash are flat. Each rises and sinks with the metal under its middle.
+- The tags never cover her shadow, and are wholly in view. They hold still under the lowest that it can sink, or go beside it where there's no room, as at the front edge on a phone.
+- A touch screen shows the stage, the meters and the dive button without scrolling. If it's short, the stage shrinks.
+- A pattern's level stops at 100, and halves in 35 seconds if it's left alone.
+- A dive on metal that's only rising slowly can turn it round and leave the pattern louder, as when it's faint or at the end of its swing. The tag shows that.
+- A roar is turned down as a whole, so that it doesn't clip. Its notes are about three quarters of what their meters say, and the mixture stays right.
+- A mixture needs every pattern in its band for 0.75 seconds. It goes by the rounded numbers on the meters. The coach says to feed a pattern that's under its band, and to hush one that's over.
+- The shelf pictures each mixture that's still in glass, and gives it in words to a tooltip and a screen reader. A freed prize is marked as free instead.
+- Any globe shatters for its mixture, whichever prize is chosen. She passes through unbroken glass and takes nothing.
+- A dive goes straight down, and hits harder the longer it is, up to a limit. If it's let go early, she lands lightly. If the key stays down, she dives again from the top of the next bounce.
+- On the gong, only the main mouse button dives, and only if it's the first one down. The dive is held until every button is up.
+- She's thrown by how widely the metal vibrates where she lands, up to a limit, and can't leave the gong.
+- Leaving the window pauses the game, and lets go of any keys. A pause freezes the metal and silences it.
+- If a phone has suspended the sound, any way back into play wakes it, including starting over.
+- The game runs at the same speed at 10 frames a second or more. A longer frame moves it on by only 0.1 seconds.
+- Each show's collected prizes, clock and best time outlast a reload, and so does the sound switch. A reload silences the gong, and puts freed prizes back in their glass.
+- Tabs on the same show share its game. When one of them saves, the others pause and take up its game, as they would after a reload. Tabs on different shows leave each other alone.
+- The clock stops at the last prize, and the next visit to that show starts a new game. Start over, Play again and winning affect only the show that's on.
+- Shows pauses the game, and takes a typed number or a pick from the shows that have been begun or won. Anything but a whole number from 1 to 999 is refused with a message. The finale's Next show leads from 999 to 1.
+- Changing show doesn't ask first, and opens it as a reload would: silent, and waiting for Play. Picking the show that's on changes nothing.
+- The address names the show, and holds no progress. One with no show opens the show last played, or show 1. One with a bad number does the same, and says so.
+- A save from before there were shows is show 1's. If the browser can't save, shows can still be changed and played.
+
+## What's proved, and what's tested
 
 Distances are in percent of the gong's radius. A proof about one allows a billionth of the radius for rounding.
 

@@ -44,7 +44,7 @@ view Page() {
         <h1>"Flea on a Gong"</h1>
         <span role="timer" class="muted number">{clock.format(session.game.seconds())}</span>
       </header>
-      <Meters gong={session.game.gong} goal={session.goal_in_glass}/>
+      <Meters gong={session.game.gong} goal={session.wanted_mixture}/>
       <DiveButton/>
       <Shelf/>
       <Toolbar/>

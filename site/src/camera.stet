@@ -25,7 +25,7 @@ pub fn spot_at(point: Point) -> Spot {
 }
 
 // The rules measure the height of a prize to its foot, as they do the flea's.
-pub fn middle_of(prize: Prize) -> Point { project(prize.spot(), lift: prize.height + 0.06) }
+pub fn middle_of(prize: Prize, spot: Spot) -> Point { project(spot, lift: prize.height + 0.06) }
 
 // The SVG transform that moves a drawing to this point.
 pub fn Point.translation(self) -> Text { "translate({@x.to_fixed(1)} {@y.to_fixed(1)})" }

@@ -3,30 +3,31 @@ import math { tau }
 import ./flea { throw_height }
 import ./game { Game }
 import ./gong { Gong }
+import ./mixtures { Mixture }
 import ./patterns { Pattern, halo_radius }
-import ./prizes { Prize, wants }
+import ./prizes { Prize }
 import ./spot { Spot }
 
 pub type Advice = feed(Pattern) | damp(Pattern) | hold | get_louder | grab(Prize) | play_on
 
 pub fn advise(game: Game, prize: Prize) -> Advice {
   match game.stage(prize) {
-    :in_glass(_) => advise_mixture(game.gong, prize)
+    :in_glass(_) => advise_mixture(game.gong, game.show.globe(prize).mixture)
     :bare if throw_height(game.gong, liveliest_spot(game.gong)) < prize.height => :get_louder
     :bare => :grab(prize)
     :collected => :play_on
   }
 }
 
-fn advise_mixture(gong: Gong, prize: Prize) -> Advice {
-  wrong = Pattern.all.filter(pattern => not prize.band(pattern).has(gong.level(pattern)))
-  worst = wrong.max_by(pattern => distance_from_band(gong, prize, pattern)) else return :hold
-  if wants(prize, worst) { :feed(worst) } else { :damp(worst) }
+fn advise_mixture(gong: Gong, mixture: Mixture) -> Advice {
+  wrong = Pattern.all.filter(pattern => not mixture.band(pattern).has(gong.level(pattern)))
+  worst = wrong.max_by(pattern => distance_from_band(gong, mixture, pattern)) else return :hold
+  if gong.level(worst) < mixture.band(worst).low { :feed(worst) } else { :damp(worst) }
 }
 
 // This doesn't round, or the advice would flicker between two patterns that are nearly tied.
-fn distance_from_band(gong: Gong, prize: Prize, pattern: Pattern) -> F64 {
-  (band, level) = (prize.band(pattern), gong.strength(pattern) * 100.0)
+fn distance_from_band(gong: Gong, mixture: Mixture, pattern: Pattern) -> F64 {
+  (band, level) = (mixture.band(pattern), gong.strength(pattern) * 100.0)
   max(F64(band.low) - level, level - F64(band.high))
 }
 

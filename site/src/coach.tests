@@ -1,12 +1,14 @@
 import random
 import ./flea { Controls, ticks_per_second }
-import ./helpers { gong_at }
+import ./helpers { gong_at, in_show_1 }
+import ./shows { Show }
 
 test "the coach names the pattern that's furthest out" {
-  expect advise_mixture(gong_at([0, 0, 0, 0]), :sugar) == :feed(:halo)
-  expect advise_mixture(gong_at([60, 40, 0, 0]), :cherry) == :damp(:halo)
-  expect advise_mixture(gong_at([35, 40, 0, 0]), :cherry) == :feed(:seesaw)
-  expect advise_mixture(gong_at([30, 50, 0, 0]), :cherry) == :hold
+  (sugar, cherry) = (in_show_1(:sugar).mixture, in_show_1(:cherry).mixture)
+  expect advise_mixture(gong_at([0, 0, 0, 0]), sugar) == :feed(:halo)
+  expect advise_mixture(gong_at([60, 40, 0, 0]), cherry) == :damp(:halo)
+  expect advise_mixture(gong_at([35, 40, 0, 0]), cherry) == :feed(:seesaw)
+  expect advise_mixture(gong_at([30, 50, 0, 0]), cherry) == :hold
 }
 
 test "a pattern moves well at its marks, and at most one other does" (pattern: Pattern) {
@@ -18,7 +20,7 @@ test "a pattern moves well at its marks, and at most one other does" (pattern: P
 }
 
 test "the quietest mixture that frees a prize also throws her up to it" (prize: Prize) {
-  gong = gong_at(Pattern.all.map(pattern => prize.band(pattern).low))
+  gong = gong_at(Pattern.all.map(pattern => in_show_1(prize).mixture.band(pattern).low))
   expect throw_height(gong, liveliest_spot(gong)) > prize.height
 }
 
@@ -34,7 +36,7 @@ fn obey(game: Game, prize: Prize) -> Controls {
   flea = game.flea
   is_high_enough = flea.height > prize.height or (flea.climb > 0.0 and was_thrown_to(game, prize))
   if advice == :grab(prize) and is_high_enough {
-    return Controls { steering: :toward(prize.spot()) }
+    return Controls { steering: :toward(game.show.globe(prize).spot) }
   }
 
   marks = advice.marks(game.gong)
@@ -58,7 +60,7 @@ fn was_thrown_to(game: Game, prize: Prize) -> Bool {
 test "a slow player who obeys the coach wins every prize" {
   set_time_limit(2m)
   ticks_between_looks = each(15, 30, 45)
-  var game = Game()
+  var game = Game(Show(1))
   for prize in Prize.all {
     while not game.has(prize) {
       controls = obey(game, prize)
@@ -71,7 +73,7 @@ test "a slow player who obeys the coach wins every prize" {
 }
 
 test "when a freed prize is out of reach, the coach asks for more sound, and any will do" {
-  var game = Game()
+  var game = Game(Show(1))
   while game.stage(:sugar) != :bare { game.step(obey(game, :sugar)) }
   for _ in 0..120 * ticks_per_second { game.step(Controls {}) }
   expect advise(game, :sugar).headline() == "Louder!"
@@ -79,14 +81,14 @@ test "when a freed prize is out of reach, the coach asks for more sound, and any
   // The cherries' mixture is Seesaw alone, which is no part of the sugar cube's.
   while game.stage(:cherry) != :bare { game.step(obey(game, :cherry)) }
   while not game.has(:sugar) {
-    expect not Prize.sugar.rings_with(game.gong) and game.seconds() < 300
+    expect not in_show_1(:sugar).rings_with(game.gong) and game.seconds() < 300
     game.step(obey(game, :sugar))
   }
 }
 
 test "diving at random doesn't build a roar" {
   set_time_limit(2m)
-  var dice = random.new(each(1, 2, 3)), game = Game()
+  var dice = random.new(each(1, 2, 3)), game = Game(Show(1))
   while game.seconds() < 300 {
     target = Spot.polar(dice.float().sqrt(), dice.float() * tau)
     controls = Controls { steering: :toward(target), holds_dive: dice.below(2) == 0 }

@@ -4,6 +4,7 @@ import ./flea { Controls, Flea, tick, ticks_per_second }
 import ./gong { Gong }
 import ./patterns { Pattern }
 import ./prizes { Prize, Stage }
+import ./shows { Show }
 import ./spot { Spot }
 
 // Where the flea came down, and the gong just before and just after.
@@ -15,6 +16,7 @@ pub fn Landing.change(self, pattern: Pattern) -> Int {
 
 // Other files can't write these fields, so `step` is the only way to change a game.
 pub type Game {
+  pub readonly show: Show,
   pub readonly gong: Gong = Gong {},
   pub readonly flea: Flea = Flea {},
   pub readonly last_landing: Landing? = none,
@@ -22,11 +24,18 @@ pub type Game {
   ticks: Int = 0,
   stages: [Stage; 7] = [Stage.in_glass(0); 7],
 }
-  // No method, even one that's added later, takes a prize back, or gives one that she isn't
-  // touching.
+  // No method, even one that's added later, changes the show.
+  claim every method { identical(@show, old @show) }
+
+  // Nor does any take a prize back, or give one that she isn't touching where it hangs in this
+  // show.
   claim every method {
     every prize: Prize {
-      if old @has(prize) { @has(prize) } else if @has(prize) { prize.is_touched_by(@flea) }
+      if old @has(prize) {
+        @has(prize)
+      } else if @has(prize) {
+        @show.globe(prize).is_touched_by(@flea)
+      }
     }
   }
 
@@ -39,11 +48,12 @@ pub type Game {
     }
   }
 
-pub fn Game.new() -> Game {
+pub fn Game.new(show: Show) -> Game {
+  claim identical(result.show, show)
   claim every prize: Prize { result.stage(prize) == :in_glass(0) }
   claim result.flea.is_over_gong()
 
-  Game {}
+  Game { show }
 }
 
 // The part of a game that outlasts a reload. The gong begins again from silence.
@@ -59,14 +69,15 @@ pub fn Game.progress(self) -> Progress {
   }
 }
 
-pub fn Game.resume(progress: Progress) -> Game {
+pub fn Game.resume(show: Show, progress: Progress) -> Game {
+  claim identical(result.show, show)
   claim every prize: Prize {
     result.stage(prize) == if progress.collected.has(prize) { :collected } else { :in_glass(0) }
   }
 
   claim result.flea.is_over_gong()
 
-  var game = Game { ticks: Int(progress.seconds) * ticks_per_second }
+  var game = Game { show, ticks: Int(progress.seconds) * ticks_per_second }
   for prize in Prize.all {
     if progress.collected.has(prize) { game.stages[Int(prize)] = :collected }
   }
@@ -102,21 +113,21 @@ pub fn Game.step(edit self, controls: Controls) {
   // A prize is collected exactly when it's out of its glass and the flea touches it.
   claim every prize: Prize {
     if not old @has(prize) {
-      @has(prize) == (old @stage(prize) == :bare and prize.is_touched_by(@flea))
+      @has(prize) == (old @stage(prize) == :bare and @show.globe(prize).is_touched_by(@flea))
     }
   }
 
   // Glass only breaks while the gong is sounding its mixture.
   claim every prize: Prize {
     if old @stage(prize) is :in_glass(_) and @stage(prize) is not :in_glass(_) {
-      prize.rings_with(@gong)
+      @show.globe(prize).rings_with(@gong)
     }
   }
 
   // It breaks on the 90th tick in a row of that mixture, which is 0.75 seconds, and isn't mended.
   claim every prize: Prize {
     match old @stage(prize) {
-      :in_glass(_) if not prize.rings_with(@gong) => @stage(prize) == :in_glass(0)
+      :in_glass(_) if not @show.globe(prize).rings_with(@gong) => @stage(prize) == :in_glass(0)
       :in_glass(rung) if rung < 89 => @stage(prize) is :in_glass(now) and now == rung + 1
       :in_glass(_) => @stage(prize) == :bare
       else => @stage(prize) is not :in_glass(_)
@@ -148,7 +159,7 @@ pub fn Game.step(edit self, controls: Controls) {
   }
 
   for prize in Prize.all {
-    @stages[Int(prize)] = @stage(prize).next(prize, @gong, @flea)
+    @stages[Int(prize)] = @stage(prize).next(@show.globe(prize), @gong, @flea)
   }
 }
 

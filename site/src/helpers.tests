@@ -1,6 +1,8 @@
-// Ways to build the gongs and spots that tests need.
+// Ways to build the gongs, spots and globes that tests need.
 import math { tau }
 import ./gong { Gong, Wave }
+import ./prizes { Globe, Prize }
+import ./shows { Show }
 import ./spot { Spot }
 
 // A gong with these levels of Halo, Seesaw, Clover and Star, all at the same phase.
@@ -28,3 +30,5 @@ pub fn AnyGong.gong(self) -> Gong {
 pub data AnySpot { radius: u8, angle: u8 }
 
 pub fn AnySpot.spot(self) -> Spot { Spot.polar(F64(@radius) / 255.0, F64(@angle) / 256.0 * tau) }
+
+pub fn in_show_1(prize: Prize) -> Globe { Show(1).globe(prize) }

@@ -2,6 +2,7 @@
 import ./camera { Point }
 import ./flea { Controls, Steering }
 import ./prizes { Prize }
+import ./shows { Show }
 import ./spot { Spot }
 
 type Command = left | right | back | front | dive
@@ -51,16 +52,17 @@ pub fn release_key(event: KeyEvent) {
   if @held_keys.swap_remove(event.code) { event.prevent_default() }
 }
 
-pub fn point(event: PointerEvent) {
+pub fn point(event: PointerEvent, show: Show) {
   scale = camera.width / event.width
-  @pointed_spot = spot_meant_by(Point { x: event.x * scale, y: event.y * scale })
+  @pointed_spot = spot_meant_by(Point { x: event.x * scale, y: event.y * scale }, show)
 }
 
 // Someone who points at a prize means the spot that it hangs over.
-fn spot_meant_by(pointer: Point) -> Spot {
+fn spot_meant_by(pointer: Point, show: Show) -> Spot {
   for prize in Prize.all {
-    middle = camera.middle_of(prize)
-    if (middle.x - pointer.x).hypot(middle.y - pointer.y) < 50.0 { return prize.spot() }
+    spot = show.globe(prize).spot
+    middle = camera.middle_of(prize, spot)
+    if (middle.x - pointer.x).hypot(middle.y - pointer.y) < 50.0 { return spot }
   }
 
   camera.spot_at(pointer).limited_to(1.0)

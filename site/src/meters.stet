@@ -1,10 +1,10 @@
 // A meter for each pattern, with the levels that the next prize needs.
 import ./colors { color_of }
 import ./gong { Gong }
+import ./mixtures { Band, Mixture }
 import ./patterns { Pattern }
-import ./prizes { Band, Prize }
 
-pub view Meters(gong: Gong, goal: Prize?) {
+pub view Meters(gong: Gong, goal: Mixture?) {
   <section aria-label="The gong's patterns">
     <h2 id="voice">{gong.voice()}</h2>
     for pattern in Pattern.all {

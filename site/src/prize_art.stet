@@ -2,10 +2,10 @@
 import ./camera
 import ./gong { Gong }
 import ./outlines { on_metal }
-import ./prizes { Prize, Stage, touching_distance }
+import ./prizes { Globe, Stage, touching_distance }
 import ./trinkets { Trinket }
 
-pub view HangingPrize(prize: Prize, stage: Stage, is_goal: Bool) {
+pub view HangingPrize(globe: Globe, stage: Stage, is_goal: Bool) {
   // A prize from an earlier visit isn't celebrated again.
   var was_seen_hanging = false
 
@@ -18,14 +18,14 @@ pub view HangingPrize(prize: Prize, stage: Stage, is_goal: Bool) {
   <g
     class="prize"
     class.goal={is_goal}
-    data-prize={prize.name}
-    transform={camera.middle_of(prize).translation()}
+    data-prize={globe.prize.name}
+    transform={camera.middle_of(globe.prize, globe.spot).translation()}
   >
     <line class="thread" y1="-2000" y2="-20"/>
     match stage {
       :in_glass(ticks_rung) => {
         <g class.ringing={ticks_rung > 0}>
-          <Trinket prize={prize}/>
+          <Trinket prize={globe.prize}/>
           <circle class="glass" r="35"/>
           <path class="gleam" d="M-26 -10A28 28 0 0 1 -10 -26"/>
           <rect x="-7" y="-41" width="14" height="8" rx="2" fill="#c99a4b"/>
@@ -33,12 +33,12 @@ pub view HangingPrize(prize: Prize, stage: Stage, is_goal: Bool) {
       }
       :bare => {
         <circle class="aura" r="32"/>
-        <Trinket prize={prize}/>
+        <Trinket prize={globe.prize}/>
         <Burst piece="M0 -7L4 5L-4 3Z" color="#d9f4ff"/>
       }
       :collected if not @was_seen_hanging => {}
       :collected => {
-        <g class="taken"><Trinket prize={prize}/></g>
+        <g class="taken"><Trinket prize={globe.prize}/></g>
         <Burst piece="M0 -9L2 -2L9 0L2 2L0 9L-2 2L-9 0L-2 -2Z" color="#ffd583"/>
       }
     }
@@ -55,11 +55,11 @@ view Burst(piece: Str, color: Literal) {
 }
 
 // A ring on the gong under a prize, since the picture alone doesn't tell how far back it hangs.
-pub view PrizeRing(prize: Prize, gong: Gong) {
-  ground = on_metal(gong, prize.spot())
+pub view PrizeRing(globe: Globe, gong: Gong) {
+  ground = on_metal(gong, globe.spot)
 
   <g class="prize-ring" transform={ground.translation()}>
-    <line y2={camera.middle_of(prize).y - ground.y}/>
+    <line y2={camera.middle_of(globe.prize, globe.spot).y - ground.y}/>
     <ellipse rx={touching_distance * camera.across} ry={touching_distance * camera.deep}/>
   </g>
 }

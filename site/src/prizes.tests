@@ -1,11 +1,11 @@
 import ./flea { highest_throw, own_hop }
-import ./helpers { gong_at }
+import ./helpers { gong_at, in_show_1 }
 
 fn ringing(levels: [Int]) -> List<Prize> {
-  Prize.all.filter(prize => prize.rings_with(gong_at(levels)))
+  Prize.all.filter(prize => in_show_1(prize).rings_with(gong_at(levels)))
 }
 
-test "each prize has a mixture that rings it" {
+test "each prize of show 1 has a mixture that rings it" {
   expect ringing([40, 30, 30, 30]) == [:sugar]
   expect ringing([30, 50, 30, 30]) == [:cherry]
   expect ringing([50, 30, 30, 50]) == [:key]
@@ -27,23 +27,26 @@ test "touching means being close in all three directions" (prize: Prize) {
   (x, y, up) = each((1.0, 0.0, 0.0), (0.0, 1.0, 0.0), (0.0, 0.0, 1.0), (0.6, 0.0, 0.8))
   (distance, touches) = each((0.089, true), (-0.089, true), (0.091, false), (-0.091, false))
   flea = Flea {
-    spot: prize.spot() + Spot { x, y } * distance,
+    spot: in_show_1(prize).spot + Spot { x, y } * distance,
     height: prize.height + up * distance,
   }
 
-  expect prize.is_touched_by(flea) == touches
+  expect in_show_1(prize).is_touched_by(flea) == touches
 }
 
 test "glass shatters on its 90th tick of ringing, and starts over if the mixture slips" {
   var stage = Stage.in_glass(0)
-  for _ in 0..89 { stage = stage.next(:sugar, gong_at([50]), Flea {}) }
+  for _ in 0..89 {
+    stage = stage.next(in_show_1(:sugar), gong_at([50]), Flea {})
+  }
+
   expect stage == :in_glass(89)
-  expect stage.next(:sugar, gong_at([50]), Flea {}) == :bare
-  expect stage.next(:sugar, gong_at([39]), Flea {}) == :in_glass(0)
+  expect stage.next(in_show_1(:sugar), gong_at([50]), Flea {}) == :bare
+  expect stage.next(in_show_1(:sugar), gong_at([39]), Flea {}) == :in_glass(0)
 }
 
 test "a prize can't be taken through its glass" {
-  flea = Flea { spot: Prize.sugar.spot(), height: Prize.sugar.height }
-  expect Stage.in_glass(0).next(:sugar, Gong {}, flea) == :in_glass(0)
-  expect Stage.bare.next(:sugar, Gong {}, flea) == :collected
+  flea = Flea { spot: in_show_1(:sugar).spot, height: Prize.sugar.height }
+  expect Stage.in_glass(0).next(in_show_1(:sugar), Gong {}, flea) == :in_glass(0)
+  expect Stage.bare.next(in_show_1(:sugar), Gong {}, flea) == :collected
 }

@@ -3,8 +3,10 @@ import ./coach { Advice, advise }
 import ./flea { tick }
 import ./game { Game }
 import ./input
+import ./mixtures { Mixture }
 import ./prizes { Prize }
 import ./saved
+import ./shows { Show }
 import ./speaker
 
 // After a stall, the game skips no further ahead than this many seconds.
@@ -13,7 +15,7 @@ const longest_frame = 0.1
 pub type Phase = welcome | playing | paused
 
 pub var phase = Phase.welcome
-pub var game = Game.resume(saved.progress)
+pub var game = Game.resume(Show(1), saved.progress)
 var chosen = Prize.sugar
 
 // The prize that the player is going for. Once the chosen one is won, it's the easiest that's
@@ -25,8 +27,8 @@ pub live goal: Prize? = if @game.has(@chosen) {
 }
 
 // Once its glass is broken, a prize needs height and no particular mixture.
-pub live goal_in_glass: Prize? = if @goal is some(prize) and @game.stage(prize) is :in_glass(_) {
-  prize
+pub live wanted_mixture: Mixture? = if @goal is some(prize) and @game.stage(prize) is :in_glass(_) {
+  @game.show.globe(prize).mixture
 } else {
   none
 }
@@ -42,7 +44,7 @@ pub fn play() {
 }
 
 pub fn start_over() {
-  @game = Game()
+  @game = Game(@game.show)
   @chosen = :sugar
   play()
 }
@@ -81,7 +83,7 @@ task follow_other_tabs {
   restart on saved.saves_by_other_tabs
 
   pause()
-  @game = Game.resume(saved.progress)
+  @game = Game.resume(@game.show, saved.progress)
 }
 
 // A key that's let go in another window is never reported, so leaving this one pauses the game and

@@ -8,11 +8,12 @@ import ./coach { Advice }
 import ./game { Game }
 import ./prize_art { HangingPrize, PrizeRing }
 import ./prizes { Prize }
+import ./shows { Show }
 import ./surface { Surface }
 
 // A finger has to be down to steer, so only a mouse or a pen dives by pressing here.
-fn press(event: PointerEvent) {
-  input.point(event)
+fn press(event: PointerEvent, show: Show) {
+  input.point(event, show)
   if event.button == 0 and not event.touch { input.begin_dive(event) }
 }
 
@@ -24,8 +25,8 @@ pub view Stage(game: Game, goal: Prize?, advice: Advice, shows_aids: Bool, child
       viewBox="0 0 {camera.width} {camera.height}"
       role="img"
       aria-label="A flea above a huge gong"
-      on.pointermove={input.point(event)}
-      on.pointerdown={press(event)}
+      on.pointermove={input.point(event, game.show)}
+      on.pointerdown={press(event, game.show)}
       on.pointerup={input.end_dive(event)}
       on.pointercancel={input.end_dive(event)}
       on.contextmenu.prevent={}
@@ -37,8 +38,9 @@ pub view Stage(game: Game, goal: Prize?, advice: Advice, shows_aids: Bool, child
         <Marks gong={game.gong} spots={advice.marks(game.gong)} pattern={advice.pattern()}/>
       }
       for prize in Prize.all {
-        if game.stage(prize) == :bare { <PrizeRing prize={prize} gong={game.gong}/> }
-        <HangingPrize prize={prize} stage={game.stage(prize)} is_goal={prize == goal}/>
+        globe = game.show.globe(prize)
+        if game.stage(prize) == :bare { <PrizeRing globe={globe} gong={game.gong}/> }
+        <HangingPrize globe={globe} stage={game.stage(prize)} is_goal={prize == goal}/>
       }
       <Shadow game={game}/>
       if game.last_landing is some(landing) {

@@ -1,0 +1,32 @@
+// A show: the mixture that frees each prize, and the spot that it hangs over.
+import ./first_show
+import ./gong { Gong }
+import ./mixtures { Mixture }
+import ./prizes { Globe, Prize }
+import ./spot { Spot }
+
+pub const last_show = 999
+
+pub type ShowNumber = Int where 1 <= it <= last_show
+
+// Each list has an item for each prize.
+pub type Show { pub readonly number: ShowNumber, mixtures: List<Mixture>, spots: List<Spot> }
+
+pub fn Show.new(number: ShowNumber) -> Show {
+  Show {
+    number,
+    mixtures: Prize.all.map(first_show.mixture_of),
+    spots: Prize.all.map(first_show.spot_of),
+  }
+}
+
+pub fn Show.globe(self, prize: Prize) -> Globe {
+  Globe { prize, mixture: @mixtures[Int(prize)], spot: @spots[Int(prize)] }
+}
+
+pub proof fn mixtures_differ(show: Show, first: Prize, second: Prize, gong: Gong) {
+  // No sound will do for two of a show's prizes.
+  claim if show.globe(first).rings_with(gong) and show.globe(second).rings_with(gong) {
+    first == second
+  }
+}

@@ -11,7 +11,15 @@ pub const across = 440.0
 pub const deep = 176.0
 pub const tall = 360.0
 
+// A pointer that's nearer than this to the middle of a globe is pointing at it.
+pub const globe_reach = 50.0
+
 pub data Point { x: F64, y: F64 }
+
+pub fn Point.distance_to(self, other: Point) -> F64 {
+  (right, down) = (other.x - @x, other.y - @y)
+  (right * right + down * down).sqrt()
+}
 
 const center = Point { x: 500.0, y: 610.0 }
 

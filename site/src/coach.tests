@@ -1,7 +1,8 @@
 import random
 import ./flea { Controls, ticks_per_second }
 import ./helpers { gong_at, in_show_1 }
-import ./shows { Show }
+import ./mixtures { hushed, loud, middle }
+import ./shows { Show, ShowNumber }
 
 test "the coach names the pattern that's furthest out" {
   (sugar, cherry) = (in_show_1(:sugar).mixture, in_show_1(:cherry).mixture)
@@ -9,6 +10,19 @@ test "the coach names the pattern that's furthest out" {
   expect advise_mixture(gong_at([60, 40, 0, 0]), cherry) == :damp(:halo)
   expect advise_mixture(gong_at([35, 40, 0, 0]), cherry) == :feed(:seesaw)
   expect advise_mixture(gong_at([30, 50, 0, 0]), cherry) == :hold
+}
+
+test "the coach feeds a pattern that's under its band, and hushes one that's over" {
+  (band, level, advice) = each(
+    (middle, 39, Advice.feed(:clover)),
+    (middle, 40, Advice.hold),
+    (middle, 60, Advice.hold),
+    (middle, 61, Advice.damp(:clover)),
+    (loud, 69, Advice.feed(:clover)),
+    (loud, 100, Advice.hold),
+  )
+  mixture = Mixture { bands: [hushed, hushed, band, hushed] }
+  expect advise_mixture(gong_at([30, 30, level, 30]), mixture) == advice
 }
 
 test "a pattern moves well at its marks, and at most one other does" (pattern: Pattern) {
@@ -19,7 +33,7 @@ test "a pattern moves well at its marks, and at most one other does" (pattern: P
   }
 }
 
-test "the quietest mixture that frees a prize also throws her up to it" (prize: Prize) {
+test "the quietest mixture that frees a prize of show 1 also throws her up to it" (prize: Prize) {
   gong = gong_at(Pattern.all.map(pattern => in_show_1(prize).mixture.band(pattern).low))
   expect throw_height(gong, liveliest_spot(gong)) > prize.height
 }
@@ -57,19 +71,31 @@ fn was_thrown_to(game: Game, prize: Prize) -> Bool {
   throw_height(landing.after, landing.spot) >= prize.height
 }
 
-test "a slow player who obeys the coach wins every prize" {
-  set_time_limit(2m)
-  ticks_between_looks = each(15, 30, 45)
-  var game = Game(Show(1))
+// Returns the game once it's won, or after this many seconds.
+fn obeyed(number: ShowNumber, ticks_between_looks: Int, seconds_allowed: Int) -> Game {
+  var game = Game(Show(number))
   for prize in Prize.all {
-    while not game.has(prize) {
+    while not game.has(prize) and game.seconds() < seconds_allowed {
       controls = obey(game, prize)
       for _ in 0..ticks_between_looks { game.step(controls) }
-      expect game.seconds() < 600
     }
   }
 
-  expect game.is_won() and game.prize_count() == 7
+  game
+}
+
+test "a slow player who obeys the coach wins every prize" {
+  set_time_limit(2m)
+  game = obeyed(each(1, 2, 42, 500, 999), each(15, 30, 45), 600)
+  expect game.is_won() and game.prize_count() == 7 and game.seconds() < 600
+}
+
+test "every show can be won from silence" {
+  set_time_limit(3m)
+  hundreds = each(0..10)
+  for number in max(100 * hundreds, 1)..100 * (hundreds + 1) {
+    expect obeyed(number, 30, 600).is_won()
+  }
 }
 
 test "when a freed prize is out of reach, the coach asks for more sound, and any will do" {

@@ -61,8 +61,7 @@ pub fn point(event: PointerEvent, show: Show) {
 fn spot_meant_by(pointer: Point, show: Show) -> Spot {
   for prize in Prize.all {
     spot = show.globe(prize).spot
-    middle = camera.middle_of(prize, spot)
-    if (middle.x - pointer.x).hypot(middle.y - pointer.y) < 50.0 { return spot }
+    if camera.middle_of(prize, spot).distance_to(pointer) < camera.globe_reach { return spot }
   }
 
   camera.spot_at(pointer).limited_to(1.0)

@@ -31,8 +31,7 @@ view Meter(pattern: Pattern, level: Int, band: Band?) {
 }
 
 fn describe(band: Band, level: Int) -> Text {
-  need = if band.low == 0 { "{band.high} or less" } else { "{band.low} or more" }
-  if band.has(level) { "✓ {need}" } else { "needs {need}" }
+  if band.has(level) { "✓ {band.in_words()}" } else { "needs {band.in_words()}" }
 }
 
 // The pattern's motionless lines, seen from above.

@@ -6,8 +6,23 @@ import ./patterns { Pattern }
 pub data Band { low: Int, high: Int }
 
 pub const hushed = Band { low: 0, high: 30 }
+pub const middle = Band { low: 40, high: 60 }
+pub const loud = Band { low: 70, high: 100 }
 
 pub fn Band.has(self, level: Int) -> Bool { @low <= level <= @high }
+
+pub fn Band.in_words(self) -> Text {
+  if @low == 0 {
+    "{@high} or less"
+  } else if @high == 100 {
+    "{@low} or more"
+  } else {
+    "{@low} to {@high}"
+  }
+}
+
+expect [hushed, middle, loud].map(band => band.in_words())
+  == ["30 or less", "40 to 60", "70 or more"]
 
 pub data Mixture { bands: [Band; 4] }
 
@@ -27,4 +42,13 @@ pub fn Mixture.excludes(self, other: Mixture) -> Bool {
     (mine, theirs) = (@band(pattern), other.band(pattern))
     mine.high < theirs.low or theirs.high < mine.low
   })
+}
+
+// Whether no sound would do for two of these.
+pub fn are_apart(mixtures: [Mixture]) -> Bool {
+  for later in 0..mixtures.size {
+    if mixtures[..later].any(earlier => not earlier.excludes(mixtures[later])) { return false }
+  }
+
+  true
 }

@@ -1,5 +1,5 @@
 // A show: the mixture that frees each prize, and the spot that it hangs over.
-import ./first_show
+import ./deal
 import ./gong { Gong }
 import ./mixtures { Mixture }
 import ./prizes { Globe, Prize }
@@ -13,11 +13,7 @@ pub type ShowNumber = Int where 1 <= it <= last_show
 pub type Show { pub readonly number: ShowNumber, mixtures: List<Mixture>, spots: List<Spot> }
 
 pub fn Show.new(number: ShowNumber) -> Show {
-  Show {
-    number,
-    mixtures: Prize.all.map(first_show.mixture_of),
-    spots: Prize.all.map(first_show.spot_of),
-  }
+  Show { number, mixtures: deal.mixtures_of(number), spots: deal.spots_of(number) }
 }
 
 pub fn Show.globe(self, prize: Prize) -> Globe {

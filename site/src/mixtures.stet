@@ -28,6 +28,25 @@ pub data Mixture { bands: [Band; 4] }
 
 pub fn Mixture.band(self, pattern: Pattern) -> Band { @bands[Int(pattern)] }
 
+// Patterns that have the same band are named together, and the loudest come first.
+pub fn Mixture.in_words(self) -> Text {
+  var phrases = List<Text>()
+  for band in Set.of(@bands.sorted_by(band => -band.low)) {
+    names = Pattern.all.filter(pattern => @band(pattern) == band).map(pattern => "{pattern.title}")
+    phrases.push("{listed(names, " and ")} at {band.in_words()}")
+  }
+
+  listed(phrases, ", and ")
+}
+
+fn listed(items: [Text], last_joint: Str) -> Text {
+  last = items.size - 1
+  if last == 0 { items[0] } else { "{items[..last].join(", ")}{last_joint}{items[last]}" }
+}
+
+expect Mixture { bands: [middle, hushed, loud, middle] }.in_words()
+  == "Clover at 70 or more, Halo and Star at 40 to 60, and Seesaw at 30 or less"
+
 pub fn Mixture.is_sounded_by(self, gong: Gong) -> Bool {
   claim result == (every pattern: Pattern {
     @bands[Int(pattern)].low <= gong.level(pattern) <= @bands[Int(pattern)].high

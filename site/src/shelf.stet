@@ -1,6 +1,9 @@
-// The prizes that have been won, and buttons to choose which to go for next.
+// The prizes that have been won, what the others need, and buttons to choose which to go for next.
 import widgets/tooltips
-import ./prizes { Prize }
+import ./colors { color_of }
+import ./mixtures { Mixture }
+import ./patterns { Pattern }
+import ./prizes { Globe, Prize }
 import ./session
 import ./trinkets { Trinket }
 
@@ -12,25 +15,48 @@ pub view Shelf() {
     </p>
     <div class="shelf">
       for prize in Prize.all {
-        is_won = session.game.has(prize)
-        <button
-          class="plain"
-          aria-label={
-            if is_won {
-              "{prize.title}, collected"
-            } else {
-              "Go for the {prize.title.lower_ascii()}"
-            }
-          }
-          data-tip={prize.title}
-          aria-pressed={prize == session.goal}
-          disabled={is_won}
-          on.click={session.choose(prize)}
-        >
-          <svg viewBox="-26 -26 52 52" aria-hidden="true"><Trinket prize={prize}/></svg>
-        </button>
+        <Place
+          globe={session.game.show.globe(prize)}
+          is_free={session.game.stage(prize) == :bare}
+          is_won={session.game.has(prize)}
+        />
       }
     </div>
     <tooltips.Tooltips/>
   </section>
+}
+
+view Place(globe: Globe, is_free: Bool, is_won: Bool) {
+  prize = globe.prize
+  need = if is_free { "free to grab" } else { "wants {globe.mixture.in_words()}" }
+
+  <button
+    class="plain"
+    aria-label={
+      if is_won { "{prize.title}, collected" } else { "Go for the {prize.title.lower_ascii()}" }
+    }
+    aria-description={if not is_won { need }}
+    data-tip={if is_won { "{prize.title}" } else { "{prize.title}: {need}" }}
+    aria-pressed={prize == session.goal}
+    disabled={is_won}
+    on.click={session.choose(prize)}
+  >
+    <svg class="trinket" viewBox="-26 -26 52 52" aria-hidden="true"><Trinket prize={prize}/></svg>
+    if not is_won {
+      if is_free { <span class="free">"Free"</span> } else { <Bars mixture={globe.mixture}/> }
+    }
+  </button>
+}
+
+// A bar for each pattern, which is solid up to its band and faint within it.
+view Bars(mixture: Mixture) {
+  <svg class="bars" viewBox="0 0 40 100" preserveAspectRatio="none" aria-hidden="true">
+    for pattern in Pattern.all {
+      band = mixture.band(pattern)
+      <g fill={color_of(pattern)} transform="translate({10 * Int(pattern) + 1} 0)">
+        <rect class="leeway" y={100 - band.high} width="8" height={band.high - band.low}/>
+        <rect class="least" y={100 - band.low} width="8" height={band.low}/>
+      </g>
+    }
+  </svg>
 }

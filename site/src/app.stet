@@ -1,4 +1,5 @@
 // Flea on a Gong: the page's layout and its keys.
+import widgets/toasts
 import ./banner { Banner }
 import ./clock
 import ./dive_button { DiveButton }
@@ -44,12 +45,17 @@ view Page() {
         <h1>"Flea on a Gong"</h1>
         <span role="timer" class="muted number">{clock.format(session.game.seconds())}</span>
       </header>
-      <Meters gong={session.game.gong} goal={session.wanted_mixture}/>
+      <Meters
+        show_number={session.show_number}
+        gong={session.game.gong}
+        goal={session.wanted_mixture}
+      />
       <DiveButton/>
       <Shelf/>
       <Toolbar/>
       <Help/>
     </aside>
+    <toasts.ToastList/>
   </main>
 }
 

@@ -1,10 +1,15 @@
 // The words above the stage: a welcome, the coach's advice, or applause.
 import ./colors { color_of }
 import ./session
+import ./shows { last_show }
 
 pub view Banner() {
   <div id="advice" role="status">
     match session.phase {
+      :welcome if session.had_bad_address => {
+        <h2>"There's no such show."</h2>
+        <p>"Shows run from 1 to {last_show}. Here's show {session.show_number} instead."</p>
+      }
       :welcome => {
         <h2>"One flea. One enormous gong."</h2>
         <p>"Bounce it from a whisper to a roar, shatter the glass, and take all seven prizes."</p>

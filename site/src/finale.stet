@@ -16,7 +16,9 @@ pub view Finale() {
     </svg>
     <p>
       "All seven in {clock.format(session.game.seconds())}."
-      if saved.best_seconds is some(best) { " Your best is {clock.format(best)}." }
+      if saved.of(session.show_number)?.best_seconds is some(best) {
+        " Your best is {clock.format(best)}."
+      }
     </p>
     <button class="call-to-play" on.click={session.start_over()}>"Play again"</button>
   </section>

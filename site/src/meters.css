@@ -1,5 +1,7 @@
 section { display: grid; gap: 1rem }
 
+.heading { display: flex; align-items: baseline; justify-content: space-between }
+#show { color: var(--gold); line-height: 1 }
 h2 { font-size: 1.25rem; font-style: italic; font-weight: 400 }
 
 .meter {

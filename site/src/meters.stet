@@ -4,9 +4,13 @@ import ./gong { Gong }
 import ./mixtures { Band, Mixture }
 import ./patterns { Pattern }
 
-pub view Meters(gong: Gong, goal: Mixture?) {
+pub view Meters(show_number: Int, gong: Gong, goal: Mixture?) {
   <section aria-label="The gong's patterns">
-    <h2 id="voice">{gong.voice()}</h2>
+    // A phone has the page's header out of sight, so the show is named here.
+    <div class="heading">
+      <h2 id="voice">{gong.voice()}</h2>
+      <strong id="show">"Show {show_number}"</strong>
+    </div>
     for pattern in Pattern.all {
       <Meter pattern={pattern} level={gong.level(pattern)} band={goal?.band(pattern)}/>
     }

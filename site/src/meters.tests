@@ -15,15 +15,27 @@ test "a dive on the center moves only Halo's meter" {
   expect (fill.width / track.width).is_near(0.14, 0.005)
 }
 
+// Where each meter's box begins, and how long it is, in percent of its track.
+fn boxes(tab: BrowserTab) -> List<List<F64>> {
+  track = tab.bounding_box(css("[data-pattern=halo] .track"))
+  tab.bounding_boxes(css(".band")).map(
+    band => [band.x - track.x, band.width].map(length => (100.0 * length / track.width).round())
+  )
+}
+
 test "the meters say and show what the first prize needs" {
   tab = start_game()
   expect tab.texts(css(".need"))
     == ["needs 40 or more", "✓ 30 or less", "✓ 30 or less", "✓ 30 or less"]
-  track = tab.bounding_box(css("[data-pattern=halo] .track"))
-  percents = tab.bounding_boxes(css(".band")).map(
-    band => [band.x - track.x, band.width].map(length => (100.0 * length / track.width).round())
-  )
-  expect percents == [[40.0, 60.0], [0.0, 30.0], [0.0, 30.0], [0.0, 30.0]]
+  expect boxes(tab) == [[40.0, 60.0], [0.0, 30.0], [0.0, 30.0], [0.0, 30.0]]
+}
+
+test "a middle pattern's box runs from 40 to 60, and a loud one's from 70" {
+  tab = start_game("/?show=42")
+  tab.click("Go for the feather")
+  expect tab.texts(css(".need"))
+    == ["needs 40 to 60", "needs 70 or more", "✓ 30 or less", "✓ 30 or less"]
+  expect boxes(tab) == [[40.0, 20.0], [70.0, 30.0], [0.0, 30.0], [0.0, 30.0]]
 }
 
 // The ends of each straight line in a pattern's diagram, which has the gong's radius as its unit.

@@ -5,8 +5,8 @@ import ./camera { Point }
 // The prizes of a finished game, as they're saved.
 pub const all_seven = `["sugar","cherry","key","feather","gem","moon","crown"]`
 
-pub fn start_game() -> BrowserTab {
-  tab = open_tab("/")
+pub fn start_game(address: Str = "/") -> BrowserTab {
+  tab = open_tab(address)
   tab.set_frame_rate(10)
   tab.click("Play")
   tab
@@ -43,6 +43,33 @@ pub fn shatter_glass(tab: BrowserTab) {
   }
 
   panic("the glass never shattered")
+}
+
+// Frees the next prize, and then points at it until she has touched it.
+pub fn collect_prize(tab: BrowserTab) {
+  count = tab.texts(css("#count"))
+  shatter_glass(tab)
+  prize = place_of(tab, ".prize.goal")
+  expect becomes_true(8s, () => tab.attribute(css("#flea"), "data-pose") == "leaping")
+  tab.point_at(css("#scene"), prize.x, prize.y)
+  expect becomes_true(8s, () => tab.texts(css("#count")) != count)
+}
+
+// Dives on the center until Halo is past 40, and pauses once it has faded to just that.
+pub fn pause_with_halo_at_40(tab: BrowserTab) {
+  while levels(tab)[0] < 41 {
+    if tab.has_text(css(".tag[data-pattern=halo]"), "▲") { dive(tab) }
+    wait(200ms)
+  }
+
+  while levels(tab)[0] > 40 { wait(200ms) }
+  tab.click("Pause")
+  expect levels(tab) == [40, 0, 0, 0]
+}
+
+// The show that's on, its clock and its prizes.
+pub fn standing(tab: BrowserTab) -> Text {
+  ["#show", "[role=timer]", "#count"].flat_map(part => tab.texts(css(part))).join(", ")
 }
 
 // Steers toward the first cross, and says whether she's over it with a good dive to make.

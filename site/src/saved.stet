@@ -1,21 +1,77 @@
-// What the browser keeps between visits: the game in progress, and the best time.
+// What the browser keeps between visits: each show's game in progress and best time, and which show
+// was played last.
 import json { Json }
 import storage
-import ./game { Progress }
+import widgets/toasts
+import ./game { Game, Progress }
+import ./shows { ShowNumber, last_show }
 
-data Saved { progress: Progress = Progress {}, best_seconds: u32? = none }
-Saved is Json
+pub data Saved { progress: Progress = Progress {}, best_seconds: u32? = none }
+Saved is Json { is_saved = true }
 
-pub var saves_by_other_tabs = 0
+pub const key_prefix = "game"
 
-live slot = storage.slot("game", Saved {}, on.outside_change: @saves_by_other_tabs += 1)
+// Each show has its own key, so tabs on different shows never write to the same one. Show 1's is
+// from before there were others.
+fn key_of(number: ShowNumber) -> Text {
+  if number == 1 { key_prefix } else { "{key_prefix}/{number}" }
+}
 
-pub live progress = @slot.value.progress
-pub live best_seconds = @slot.value.best_seconds
+// `text` is what the browser had when this tab last looked. If it refuses a save, `saved` is ahead
+// of that, and lasts until the page is closed.
+data Entry { text: Text?, saved: Saved? }
 
-pub fn keep_progress(latest: Progress) { @slot.change(it => it.progress = copy latest) }
+var entries: List<Entry> = List.filled_by(last_show, i => read(i + 1))
+var is_failing = false
 
-// The next visit begins a new game.
-pub fn keep_win(seconds: u32) {
-  @slot.change(it => it = Saved { best_seconds: min(seconds, it.best_seconds else seconds) })
+live last_played_slot = storage.slot<ShowNumber>("last_played", 1, shows_notice: false)
+pub live last_played: ShowNumber = @last_played_slot.value
+
+fn read(number: ShowNumber) -> Entry {
+  text = Storage.get(:local, key_of(number)) else return Entry { text: none, saved: none }
+  Entry { text, saved: json.try_decode<Saved>(text) }
+}
+
+// It's none for a show that hasn't been begun.
+pub fn of(number: ShowNumber) -> Saved? { @entries[number - 1].saved }
+
+// Returns whether another tab has saved this show since this one last looked.
+pub fn read_again(number: ShowNumber) -> Bool {
+  if Storage.get(:local, key_of(number)) == @entries[number - 1].text { return false }
+  @entries[number - 1] = read(number)
+  true
+}
+
+// After a win, the next visit to that show begins a new game.
+pub fn keep(game: Game) {
+  (number, progress) = (game.show.number, game.progress())
+  best_seconds = of(number)?.best_seconds
+  write(
+    number,
+    if game.is_won() {
+      Saved { best_seconds: min(progress.seconds, best_seconds else progress.seconds) }
+    } else {
+      Saved { progress, best_seconds }
+    },
+  )
+
+  @last_played_slot.set(number)
+}
+
+fn write(number: ShowNumber, saved: Saved) {
+  // A save that can't be read may be a later version's, so it's put aside.
+  if @entries[number - 1] is Entry { text: some(unread), saved: none } {
+    _ = Storage.set(:local, "{key_of(number)}.unread", unread)
+  }
+
+  text = json.encode(saved)
+  is_stored = Storage.set(:local, key_of(number), text)
+  @entries[number - 1].saved = saved
+  if is_stored {
+    @entries[number - 1].text = text
+  } else if not @is_failing {
+    toasts.show("Your changes couldn't be saved on this device.", kind: :error)
+  }
+
+  @is_failing = not is_stored
 }

@@ -27,9 +27,10 @@ test "prizes and the clock outlast a reload, until the player starts over" {
   expect tab.texts(css("#count")) == ["0 of 7 prizes"] and tab.texts(role(:timer)) == ["0:00"]
 }
 
-test "a save that can't be read gives a new game" {
-  tab = resume(each("gong", `{"progress":{"collected":["key"],"seconds":-4}}`))
-  expect tab.texts(css("#count")) == ["0 of 7 prizes"]
+test "a save that can't be read gives a new game, and is put aside" {
+  text = each("gong", `{"progress":{"collected":["key"],"seconds":-4}}`)
+  tab = resume(text)
+  expect tab.texts(css("#count")) == ["0 of 7 prizes"] and tab.stored(:local, "game.unread") == text
 }
 
 test "the last prize stops the clock, and the quicker time is kept as the best" {
@@ -169,6 +170,20 @@ test "the game goes on when the browser can't save it" {
   tab.hide()
   tab.show()
   expect tab.texts(role(:timer)) == ["0:02"]
+}
+
+test "the player is told once that the browser can't save" {
+  tab = open_tab("/")
+  tab.set_storage_full(true)
+  play_for(tab, "Play", 2500ms)
+  expect tab.count(css(".toast"), showing: "couldn't be saved") == 1
+}
+
+test "a tab that missed another's save takes it up, and doesn't save over it" {
+  tab = open_tab("/")
+  tab.store(:local, "game", two_prizes, is_heard: false)
+  tab.click("Play")
+  expect tab.texts(css("#count")) == ["2 of 7 prizes"] and tab.stored(:local, "game") == two_prizes
 }
 
 test "the sound switch is kept for the next visit" {

@@ -1,12 +1,14 @@
 // The game that's being played, and the loop that runs it.
+import router
+import storage
 import ./coach { Advice, advise }
 import ./flea { tick }
-import ./game { Game }
+import ./game { Game, Progress }
 import ./input
 import ./mixtures { Mixture }
 import ./prizes { Prize }
 import ./saved
-import ./shows { Show }
+import ./shows { Show, ShowNumber, last_show, parse_number }
 import ./speaker
 
 // After a stall, the game skips no further ahead than this many seconds.
@@ -15,8 +17,13 @@ const longest_frame = 0.1
 pub type Phase = welcome | playing | paused
 
 pub var phase = Phase.welcome
-pub var game = Game.resume(Show(1), saved.progress)
+pub var game = saved_game(show_in_address() else saved.last_played)
 var chosen = Prize.sugar
+
+// Whether the page was opened with an address that names a show that there isn't.
+pub var had_bad_address = router.query("show") is not none and show_in_address() is none
+
+pub live show_number: ShowNumber = @game.show.number
 
 // The prize that the player is going for. Once the chosen one is won, it's the easiest that's
 // left.
@@ -34,6 +41,28 @@ pub live wanted_mixture: Mixture? = if @goal is some(prize) and @game.stage(priz
 }
 
 pub live advice: Advice = if @goal is some(prize) { advise(@game, prize) } else { :play_on }
+
+fn show_in_address() -> ShowNumber? { parse_number(try router.query("show")) }
+
+fn saved_game(number: ShowNumber) -> Game {
+  Game.resume(Show(number), saved.of(number)?.progress else Progress {})
+}
+
+// Opens another show, as a reload would.
+pub fn open(number: ShowNumber) {
+  if number == @show_number { return }
+  _ = saved.read_again(number)
+  @game = saved_game(number)
+  @chosen = :sugar
+  @phase = :welcome
+  @had_bad_address = false
+}
+
+task name_show_in_address {
+  restart on @show_number, router.query("show")
+
+  router.replace("?show={@show_number}")
+}
 
 pub fn choose(prize: Prize) { @chosen = prize }
 
@@ -74,16 +103,26 @@ task save {
   run while @phase == :playing
   restart on @progress
 
-  if @game.is_won() { saved.keep_win(@progress.seconds) } else { saved.keep_progress(@progress) }
+  // A tab that was frozen may not have heard of another's save.
+  if not catch_up(@show_number) { saved.keep(@game) }
 }
 
-// Every tab shows the same game. One that fell behind would save over the prizes won since.
-task follow_other_tabs {
-  run while saved.saves_by_other_tabs > 0
-  restart on saved.saves_by_other_tabs
+live other_tabs = storage.watch(saved.key_prefix, on.outside_change: follow_other_tabs())
 
-  pause()
-  @game = Game.resume(@game.show, saved.progress)
+fn follow_other_tabs() {
+  for number in 1..=last_show { _ = catch_up(number) }
+}
+
+// Tabs on the same show have the same game. One that fell behind would save over the prizes won
+// since. Returns whether another tab had saved this show.
+fn catch_up(number: ShowNumber) -> Bool {
+  if not saved.read_again(number) { return false }
+  if number == @show_number {
+    pause()
+    @game = saved_game(number)
+  }
+
+  true
 }
 
 // A key that's let go in another window is never reported, so leaving this one pauses the game and

@@ -9,6 +9,10 @@ pub const last_show = 999
 
 pub type ShowNumber = Int where 1 <= it <= last_show
 
+pub fn parse_number(text: Str) -> ShowNumber? {
+  ShowNumber.of(try text.trim().bytes.parse_digits(10))
+}
+
 // Each list has an item for each prize.
 pub type Show { pub readonly number: ShowNumber, mixtures: List<Mixture>, spots: List<Spot> }
 

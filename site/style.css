@@ -42,8 +42,7 @@ header { display: flex; align-items: baseline; justify-content: space-between }
 h1, h2 { margin: 0; color: var(--gold); font-family: var(--font-heading) }
 h1 { font-size: 1.75rem }
 
-.toolbar { display: flex; gap: 0.4rem }
-.toolbar button { flex: auto }
+.toolbar { display: grid; grid-template-columns: 1fr 1fr; gap: 0.4rem }
 
 .call-to-play {
   height: auto;

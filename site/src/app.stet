@@ -39,8 +39,9 @@ fn toggle_pause() {
 
 view Page() {
   <main class="dark" on.keydown={press_key(event)} on.keyup={input.release_key(event)}>
-    <Theater/>
-    <aside>
+    // Nothing carries over to another show, such as a prize's sparkle or how far the panel scrolled.
+    <Theater key={session.show_number}/>
+    <aside key={session.show_number}>
       <header>
         <h1>"Flea on a Gong"</h1>
         <span role="timer" class="muted number">{clock.format(session.game.seconds())}</span>

@@ -2,6 +2,7 @@
 import icons { Icon }
 import widgets/dialog
 import ./session
+import ./show_picker { ShowPicker }
 import ./sound
 
 action ask_to_start_over() {
@@ -15,6 +16,13 @@ action ask_to_start_over() {
 }
 
 pub view Toolbar() {
+  var is_picking_show = false
+
+  fn pick_show() {
+    session.pause()
+    @is_picking_show = true
+  }
+
   <div class="toolbar">
     <button class="small" disabled={session.phase != :playing} on.click={session.pause()}>
       <Icon name={icons.pause}/>
@@ -28,6 +36,11 @@ pub view Toolbar() {
       <Icon name={icons.rotate_ccw}/>
       "Start over"
     </button>
+    <button class="small" on.click={pick_show()}>
+      <Icon name={icons.ticket}/>
+      "Shows"
+    </button>
   </div>
+  if @is_picking_show { <ShowPicker on.close={@is_picking_show = false}/> }
   <dialog.ConfirmDialog/>
 }

@@ -1,0 +1,4 @@
+form { display: grid; grid-template-columns: minmax(0, 1fr) auto; gap: 0.5rem }
+form button { align-self: end }
+p { margin: 0 }
+.row-link { color: var(--gold) }

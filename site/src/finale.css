@@ -4,7 +4,7 @@ section {
   /* It ends above Resume. Over a small stage, the row of prizes shrinks to make room. */
   inset: max(15%, 4.2rem) 0 calc(29% + 1.8rem);
   display: grid;
-  grid-template-rows: minmax(0, max-content) auto auto;
+  grid-template: minmax(0, max-content) auto auto / minmax(0, 1fr);
   align-content: start;
   gap: 1.6vmin;
   justify-items: center;
@@ -14,9 +14,10 @@ section {
   animation: appear 0.6s 1s both;
 }
 
-svg { width: 62vmin; height: auto; max-height: 100% }
+svg { width: min(62vmin, 100%); height: auto; max-height: 100% }
 p { margin: 0; color: #fff3e0; font: clamp(0.95rem, 3vmin, 1.6rem) var(--font-heading) }
-button { pointer-events: auto }
+.choices { display: flex; flex-wrap: wrap; justify-content: center; gap: 2vmin }
+.choices button { padding-inline: 4vmin; pointer-events: auto }
 
 .bob { animation: bob 0.7s ease-in-out infinite alternate }
 

@@ -3,6 +3,7 @@ import ./clock
 import ./prizes { Prize }
 import ./saved
 import ./session
+import ./shows { number_after }
 import ./trinkets { Trinket }
 
 pub view Finale() {
@@ -20,6 +21,11 @@ pub view Finale() {
         " Your best is {clock.format(best)}."
       }
     </p>
-    <button class="call-to-play" on.click={session.start_over()}>"Play again"</button>
+    <div class="choices">
+      <button class="call-to-play" on.click={session.start_over()}>"Play again"</button>
+      <button class="call-to-play" on.click={session.open(number_after(session.show_number))}>
+        "Next show"
+      </button>
+    </div>
   </section>
 }

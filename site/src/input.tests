@@ -137,8 +137,8 @@ test "any touch screen shows the stage, the meters and the dive button without s
   expect sizes_that_fail(tab, height => is_playable(tab, height)) == []
 }
 
-test "on any touch screen, Play again is clear of Resume" {
-  set_time_limit(2m)
+test "on any touch screen, the finale's buttons are on the stage and clear of Resume" {
+  set_time_limit(3m)
   tab = start_on_phone(390, 740)
   tab.store(:local, "game", "\{\"progress\":\{\"collected\":{all_seven}}}")
 
@@ -147,7 +147,10 @@ test "on any touch screen, Play again is clear of Resume" {
   tab.tap("Resume")
   tab.press("p")
   misfits = sizes_that_fail(tab, _ => {
-    not tab.bounding_box("Play again").overlaps(tab.bounding_box("Resume"))
+    (resume, theater) = (tab.bounding_box("Resume"), tab.bounding_box(css(".theater")))
+    [tab.bounding_box("Play again"), tab.bounding_box("Next show")].all(button => {
+      not button.overlaps(resume) and 0.0 <= button.x <= theater.width - button.width
+    })
   })
 
   expect misfits == []

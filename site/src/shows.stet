@@ -13,6 +13,10 @@ pub fn parse_number(text: Str) -> ShowNumber? {
   ShowNumber.of(try text.trim().bytes.parse_digits(10))
 }
 
+pub fn number_after(number: ShowNumber) -> ShowNumber { number % last_show + 1 }
+
+expect number_after(1) == 2 and number_after(998) == 999 and number_after(999) == 1
+
 // Each list has an item for each prize.
 pub type Show { pub readonly number: ShowNumber, mixtures: List<Mixture>, spots: List<Spot> }
 

@@ -110,3 +110,32 @@ for (const [way, playOn] of waysBackIntoPlay) {
     await expectMetersHeard("back in play")
   })
 }
+
+// Playing for seven prizes would take too long, so they arrive as if from another tab.
+async function reachFinale() {
+  const collected = ["sugar", "cherry", "key", "feather", "gem", "moon", "crown"]
+  localStorage.setItem("game", JSON.stringify({ progress: { collected, seconds: 250 } }))
+  await skipUntil(() => find("#finale"))
+  await click("Resume")
+}
+
+test("Play again brings back the sound after a phone has suspended it at the finale", async () => {
+  await reachFinale()
+  await contexts[0].suspend()
+  await click("Play again")
+  await feed("halo", 30)
+  await expectMetersHeard("in the next game")
+})
+
+test("Next show silences a loud gong, and Play brings the sound back", async () => {
+  await reachFinale()
+  await feed("halo", 60)
+  await expectMetersHeard("at the finale")
+  await click("Next show")
+  await skip(0.5)
+  await expectSilence("in the next show")
+  await contexts[0].suspend()
+  await click("Play")
+  await feed("halo", 30)
+  await expectMetersHeard("once it's played")
+})

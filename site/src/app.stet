@@ -8,6 +8,7 @@ import ./help { Help }
 import ./input
 import ./lights { Lights }
 import ./meters { Meters }
+import ./saved
 import ./session
 import ./shelf { Shelf }
 import ./sound
@@ -24,6 +25,11 @@ claim before Speaker.play(played) { played == tones_of(session.game.gong) }
 // Nothing is played in a pause, or with the sound off.
 claim before Speaker.play(_) { session.phase == :playing and sound.is_on }
 
+// A tab only ever saves the show that it has on. The other two writers each set a slot of their
+// own.
+claim before saved.write(number, _) { number == session.game.show.number }
+claim never uses Storage.set except [saved.write, saved.note_played, sound.toggle]
+
 fn press_key(event: KeyEvent) {
   if event.ctrl or event.meta or event.alt { return }
   if event.key is "p" | "P" | "Escape" {
@@ -39,7 +45,8 @@ fn toggle_pause() {
 
 view Page() {
   <main class="dark" on.keydown={press_key(event)} on.keyup={input.release_key(event)}>
-    // Nothing carries over to another show, such as a prize's sparkle or how far the panel scrolled.
+    // Nothing carries over to another show, such as a prize's sparkle or how far the panel
+    // scrolled.
     <Theater key={session.show_number}/>
     <aside key={session.show_number}>
       <header>

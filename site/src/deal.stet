@@ -30,6 +30,8 @@ fn suits(mixture: Mixture, prize: Prize) -> Bool {
 // A mixture for each prize. An even show also has to differ from the odd ones on either side of it,
 // which keeps all neighbors different without dealing every earlier show.
 pub fn mixtures_of(number: Int) -> List<Mixture> {
+  claim result.size == 7 and are_apart(result)
+
   if number == 1 { return Prize.all.map(first_show.mixture_of) }
 
   neighbors: List<List<Mixture>> = if number % 2 == 0 {
@@ -58,6 +60,8 @@ fn draw_hand(edit dice: Rng) -> List<Mixture> {
 
 // A spot for each prize.
 pub fn spots_of(number: Int) -> List<Spot> {
+  claim result.size == 7
+
   if number == 1 { return Prize.all.map(first_show.spot_of) }
 
   var dice = random.stream(spot_seed, number), spots = List<Spot>(), taken = List<Point>()

@@ -65,6 +65,10 @@ pub fn Mixture.excludes(self, other: Mixture) -> Bool {
 
 // Whether no sound would do for two of these.
 pub fn are_apart(mixtures: [Mixture]) -> Bool {
+  claim result == (every later in 0..mixtures.size {
+    every earlier in 0..later { mixtures[earlier].excludes(mixtures[later]) }
+  })
+
   for later in 0..mixtures.size {
     if mixtures[..later].any(earlier => not earlier.excludes(mixtures[later])) { return false }
   }

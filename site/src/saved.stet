@@ -17,6 +17,14 @@ fn key_of(number: ShowNumber) -> Text {
   if number == 1 { key_prefix } else { "{key_prefix}/{number}" }
 }
 
+fn unread_key_of(number: ShowNumber) -> Text { "{key_of(number)}.unread" }
+
+pub proof fn keys_differ(first: ShowNumber, second: ShowNumber) {
+  // No show is saved over another, or put aside over another.
+  claim if key_of(first) == key_of(second) { first == second }
+  claim unread_key_of(first) != key_of(second)
+}
+
 // `text` is what the browser had when this tab last looked. If it refuses a save, `saved` is ahead
 // of that, and lasts until the page is closed.
 data Entry { text: Text?, saved: Saved? }
@@ -55,13 +63,17 @@ pub fn keep(game: Game) {
     },
   )
 
-  @last_played_slot.set(number)
+  note_played(number)
 }
 
+fn note_played(number: ShowNumber) { @last_played_slot.set(number) }
+
 fn write(number: ShowNumber, saved: Saved) {
+  claim before Storage.set(_, key, _) { key == key_of(number) or key == unread_key_of(number) }
+
   // A save that can't be read may be a later version's, so it's put aside.
   if @entries[number - 1] is Entry { text: some(unread), saved: none } {
-    _ = Storage.set(:local, "{key_of(number)}.unread", unread)
+    _ = Storage.set(:local, unread_key_of(number), unread)
   }
 
   text = json.encode(saved)

@@ -1,7 +1,7 @@
 // A show: the mixture that frees each prize, and the spot that it hangs over.
 import ./deal
 import ./gong { Gong }
-import ./mixtures { Mixture }
+import ./mixtures { Mixture, are_apart }
 import ./prizes { Globe, Prize }
 import ./spot { Spot }
 
@@ -19,12 +19,18 @@ expect number_after(1) == 2 and number_after(998) == 999 and number_after(999) =
 
 // Each list has an item for each prize.
 pub type Show { pub readonly number: ShowNumber, mixtures: List<Mixture>, spots: List<Spot> }
+  claim @mixtures.size == 7 and @spots.size == 7
+  claim are_apart(@mixtures)
 
 pub fn Show.new(number: ShowNumber) -> Show {
+  claim result.number == number
+
   Show { number, mixtures: deal.mixtures_of(number), spots: deal.spots_of(number) }
 }
 
 pub fn Show.globe(self, prize: Prize) -> Globe {
+  claim result.prize == prize and identical(result.spot, @spots[Int(prize)])
+
   Globe { prize, mixture: @mixtures[Int(prize)], spot: @spots[Int(prize)] }
 }
 

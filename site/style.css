@@ -44,6 +44,9 @@ h1 { font-size: 1.75rem }
 
 .toolbar { display: grid; grid-template-columns: 1fr 1fr; gap: 0.4rem }
 
+/* At the foot of a phone, a toast would cover the dive button. */
+.toasts { --toasts-inset: 1rem 1rem auto auto }
+
 .call-to-play {
   height: auto;
   padding: 0.7rem 2.6rem;

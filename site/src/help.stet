@@ -24,9 +24,5 @@ pub view Help() {
       <b>"Get every bar into its box"</b>
       " to shatter a prize's glass. Then let the gong throw her up to it."
     </p>
-    <p>
-      <b>"Every show has its own mixtures,"</b>
-      " pictured under the prizes. To send one to a friend, copy the page's address."
-    </p>
   </section>
 }

@@ -106,6 +106,13 @@ test "the dive button is in view on a small phone, between the browser's own bar
   expect button.y + button.height <= 553.0
 }
 
+test "the news that the browser can't save is clear of the dive button" {
+  tab = start_on_phone(375, 553)
+  tab.set_storage_full(true)
+  wait(1500ms)
+  expect not tab.bounding_box(css(".toast")).overlaps(tab.bounding_box("Hold to dive"))
+}
+
 // These have the sizes of phones and tablets, and both sides of each limit in the style sheets.
 const widths = [320, 360, 375, 390, 430, 568, 600, 601, 740, 768, 1024]
 const heights = [280, 360, 500, 501, 553, 600, 640, 700, 701, 740, 954, 1300]

@@ -2,7 +2,7 @@
 import test_tabs { BrowserTab, css, open_blank_tab, open_tab, wait }
 import ./camera { Point }
 import ./page_helpers {
-  advice, collect_prize, levels, pause_with_halo_at_40, place_of, standing, start_game,
+  advice, all_seven, collect_prize, levels, pause_with_halo_at_40, place_of, standing, start_game,
 }
 
 with test_tabs
@@ -90,4 +90,47 @@ test "tabs on the same dealt show share its game" {
   wait(2s)
   expect advice(first) == "Feed Halo" and advice(second) == "Paused"
   expect standing(second) == "Show 7, 0:02, 0 of 7 prizes"
+}
+
+type Deed = play | start_over | win | visit_show_8
+
+fn do_in_show_1(tab: BrowserTab, deed: Deed) {
+  match deed {
+    :play => tab.click("Play")
+    :start_over => {
+      tab.click("Start over")
+      tab.click("Yes, start over")
+    }
+    :win => {
+      tab.store(:local, "game", "\{\"progress\":\{\"collected\":{all_seven},\"seconds\":100}}")
+      tab.click("Play")
+    }
+    :visit_show_8 => {
+      for number in ["8", "1"] {
+        tab.click("Shows")
+        tab.type("Show number", number)
+        tab.press("enter")
+      }
+
+      tab.click("Play")
+    }
+  }
+}
+
+test "whatever is done in one show, another that's being played keeps its prizes, clock and best" {
+  set_time_limit(2m)
+  first = open_tab("/?show=1")
+  first.set_frame_rate(10)
+  first.store(
+    :local,
+    "game/8",
+    `{"progress":{"collected":["key"],"seconds":20},"best_seconds":300}`,
+  )
+  second = start_game("/?show=8")
+  wait(1200ms)
+  do_in_show_1(first, each(:play, :start_over, :win, :visit_show_8))
+  wait(2s)
+  expect advice(second) != "Paused" and standing(second) == "Show 8, 0:23, 1 of 7 prizes"
+  expect first.stored(:local, "game/8")
+    == `{"progress":{"collected":["key"],"seconds":23},"best_seconds":300}`
 }

@@ -10,7 +10,9 @@ The gong vibrates in four patterns, each with its own tone, color and motionless
 | Dive | Hold the button | Hold Space | Hold the dive button |
 | Pause | Pause | P or Escape | Pause |
 
-The tags by her shadow say what a dive would do right now, and the words at the top say what to try next. Prizes can be won in any order: click one on the shelf to go for it.
+The tags by her shadow say what a dive would do right now, and the words at the top say what to try next. Prizes can be won in any order: click one on the shelf to go for it. Under each is its mixture, as a bar for each pattern that's solid up to its band and faint within it.
+
+Shows opens another of the 999 shows. The address names the one that's on, as in `?show=42`, so copy it to send that show to a friend.
 
 It's written in Stet, whose pages are experimental. It has only been tried in Chromium.
 
@@ -25,6 +27,8 @@ There are 999 shows, with the same gong, flea and prizes. Show 1 is set by hand:
 - The sugar cube and the cherries each want one pattern sounding, the key and the feather two, the sapphire and the moon three, and the crown four, at least two of them loud. At least three of a show's mixtures have a middle pattern.
 - No two shows have the same seven mixtures, and consecutive shows share two at most.
 - Prizes keep their heights, and hang over new spots within 85% of the center. In the picture, each globe is clear of the others and of the resting gong, and no higher than show 1's crown.
+
+The number seeds Stet's `random` generator, which gives the same numbers everywhere (deal.stet). Seven mixtures of the right kinds are drawn, and drawn again until they all differ and at least three have a middle pattern. An even show is also redrawn until it shares two at most with the odd show on either side. Then each prize in turn is given a spot, in whole percents, which is redrawn until its globe has room and it's out of touching distance of its spot in show 1. Nothing in the deal stops two distant shows from being alike, but a test shows that none are. Changing the deal, the prizes' heights or the camera would change people's shows, and fails a test.
 
 ## Rules that must always hold
 - The sound and the surface come from the same pattern strengths. So there are no sound effects.
@@ -62,7 +66,10 @@ There are 999 shows, with the same gong, flea and prizes. Show 1 is set by hand:
 - Shows pauses the game, and takes a typed number or a pick from the shows that have been begun or won. Anything but a whole number from 1 to 999 is refused with a message. The finale's Next show leads from 999 to 1.
 - Changing show doesn't ask first, and opens it as a reload would: silent, and waiting for Play. Picking the show that's on changes nothing.
 - The address names the show, and holds no progress. One with no show opens the show last played, or show 1. One with a bad number does the same, and says so.
-- A save from before there were shows is show 1's. If the browser can't save, shows can still be changed and played.
+- A show counts as begun, and as the last played, once Play is pressed in it. The list gives a won show's best time, and the prizes of its next game once the finale is left.
+- Changing show adds no step to the browser's history, so Back leaves the page.
+- A touch screen has no tooltips. Tapping a prize puts its mixture in words on the meters.
+- A save from before there were shows is show 1's. If the browser can't save, the page says so. Shows can still be changed and played, and keep their progress until the page is closed or reloaded.
 
 ## What's proved, and what's tested
 
@@ -83,22 +90,29 @@ Distances are in percent of the gong's radius. A proof about one allows a billio
 - Only tested: in consecutive frames of the built game, from a whisper to a roar, each line, groove, rope, cross, ring, flash and shadow stays within 1 unit of its spot of the metal, in a picture 1000 wide. The painted metal ends within 3 of the rim.
 
 **Each prize is collected once, and only by touching it.**
-- Proved: she touches a prize just when she's within 9% of it in a straight line, and never from a height of 35% or less.
-- Proved: in play, a prize is collected exactly when it's out of its glass and she touches it, and then it stays collected. No method of a game, even a later one, can take a prize back or give one that she isn't touching. A new game has none. The progress that's made for saving lists just the collected prizes, and a resumed game has just those listed.
+- Proved: she touches a prize just when she's within 9% of where it hangs in the game's show, in a straight line, and never from a height of 35% or less.
+- Proved: in play, a prize is collected exactly when it's out of its glass and she touches it, and then it stays collected. No method of a game, even a later one, can change its show, take a prize back or give one that she isn't touching. A new game has none. The progress that's made for saving lists just the collected prizes, and a resumed game has just those listed.
 - Only tested: her own hop is 26%, prizes are drawn where they hang, and the shelf counts them.
-- Only tested: what's saved, and when the page swaps one game for another. Starting over asks first, and tabs share one game, so that an old tab can't erase a prize.
+- Only tested: what's saved, and when the page swaps one game for another. Starting over asks first, and tabs on one show share its game, so that an old tab can't erase a prize.
 
 **Each prize needs a different mixture.**
-- Proved: glass breaks on the 90th tick in a row that the gong sounds its mixture, and at no other time. No sound is the mixture of two prizes.
-- Only tested: which patterns and levels make up each mixture, and that every prize can be won. A simulated player who obeys the coach wins all seven.
+- Proved: glass breaks on the 90th tick in a row that the gong sounds its mixture, and at no other time. In any show, no sound is the mixture of two prizes. For a dealt show, that's because the deal checks each hand, and draws again if it fails.
+- Only tested: which patterns and levels make up each mixture, and that the shelf, the meters and the coach give them.
+
+**A show is the same for everyone, and can be won.**
+- Only tested, but for every show: the deal ends and keeps all of its rules, its mixtures and places are the ones that were first dealt, and a simulated player who obeys the coach wins from silence. Three shows are also read back from the page.
+
+**Nothing done in one show changes another's prizes, clock or best time.**
+- Proved: a tab only ever saves under the key of the show that it has on, and no two shows have the same key. The compiler checks that its only other writers are those for the sound switch and the last show played.
+- Only tested: that each show is opened with its own save, that an old save opens as show 1, and that tabs on different shows don't pause each other.
 
 **She can't leave the gong, and the clock stops at the last prize.**
 - Proved: she starts over the gong and stays within 95% of its center, for any steering whose numbers are under a million. The clock counts every tick until the last prize, and none after it.
 - Only tested: the steering that keys and pointers give, and that there are 120 ticks in a second at slow and fast frame rates.
 
-The rest is only tested: the flea's flight, pausing, the coach, the tags' forecast, that they're clear of her shadow and in view, the controls and the layout on phones and tablets. Checked at run time: that the gong never rings backward in time, and the indexes and ranges that the compiler couldn't prove.
+The rest is only tested: the flea's flight, pausing, the coach, the address, choosing a show, the tags' forecast, that they're clear of her shadow and in view, the controls and the layout on phones and tablets. Checked at run time: that the gong never rings backward in time, and the indexes and ranges that the compiler couldn't prove.
 
-The two proofs about what the page gives the speaker assume Stet's experimental model of a page. The others are about plain functions.
+The proofs about what the page gives the speaker and where it saves assume Stet's experimental model of a page. The others are about plain functions.
 
 ## The code
 
@@ -106,7 +120,7 @@ The game is all in site/src.
 
 | | |
 |-|-|
-| Rules, with no vars or views | spot, patterns, gong, flea, prizes, game, coach |
+| Rules, with no vars or views | spot, patterns, gong, flea, mixtures, prizes, first_show, deal, shows, game, coach |
 | From the rules to pictures and sound | camera, colors, metal, outlines, tag_row, tones, clock |
 | State | session, input, saved, sound, speaker |
 | Views | app, which starts the page, and the other files |
@@ -119,4 +133,4 @@ The scripts in site/test drive Chromium themselves, to check what a page test ca
 | listen.py | Renders the game's own Web Audio graph offline, and measures its notes. No real loudspeaker or phone is involved, so a phone's suspending of the sound is imitated. |
 | timing.py | Gives frames exact lengths, and sends the events for leaving the window and hiding the page one at a time. |
 
-The page uses Stet's look, icons, dialog and tooltips. It leaves out widgets/shortcuts, which reports presses where the game needs held keys, and widgets/toasts, since the coach's banner gives the news where the player is already looking. The tags don't use widgets/floating, which follows its anchor and keeps to the window, where they hold still inside the picture.
+The page uses Stet's look, icons, dialog, tooltips and data_table, and a toast for a save that fails. Other news is in the coach's banner, where the player is already looking. It leaves out widgets/shortcuts, which reports presses where the game needs held keys, and widgets/combobox, since any number can be typed and the list of shows needs columns. It saves shows with `Storage`, since a slot's key can't change and `storage.records` isn't ready when the page opens. The tags don't use widgets/floating, which follows its anchor and keeps to the window, where they hold still inside the picture.

@@ -8,6 +8,7 @@ The gong vibrates in four patterns, each with its own tone, color and motionless
 |-|-|-|-|
 | Steer | Point at the gong | Arrows or WASD | Touch the gong |
 | Dive | Hold the button | Hold Space | Hold the dive button |
+| Take back the last dive | Take back | B | Take back |
 | Pause | Pause | P or Escape | Pause |
 
 The tags by her shadow say what a dive would do right now, and the words at the top say what to try next. Prizes can be won in any order: click one on the shelf to go for it. Under each is its mixture, as a bar for each pattern that's solid up to its band and faint within it.
@@ -42,12 +43,15 @@ The number seeds Stet's `random` generator, which gives the same numbers everywh
 - A prize needs its mixture because only that mixture shatters its glass. After that, any sound that throws her high enough will do.
 - No sound is the mixture of two of a show's prizes.
 - A landing's place and timing decide which patterns it feeds and damps, so one landing may feed them all.
+- Taking back gives exactly the gong and the flea of the moment just before the last dive began, so the same dive, made at once, lands the same way.
+- Taking back never lowers the clock.
+- A game in which nothing is taken back plays just as it would without Take back.
 
 ## Other rules that a player would notice
 - A landing is on a line if it's within 2% of the gong's radius of it.
 - Her shadow, the crosses, a prize's ring and a landing's flash are flat. Each rises and sinks with the metal under its middle.
 - The tags never cover her shadow, and are wholly in view. They hold still under the lowest that it can sink, or go beside it where there's no room, as at the front edge on a phone.
-- A touch screen shows the stage, the meters and the dive button without scrolling. If it's short, the stage shrinks.
+- A touch screen shows the stage, the meters, the dive button and Take back without scrolling. If it's short, the stage shrinks.
 - A pattern's level stops at 100, and halves in 35 seconds if it's left alone.
 - A dive on metal that's only rising slowly can turn it round and leave the pattern louder, as when it's faint or at the end of its swing. The tag shows that.
 - A roar is turned down as a whole, so that it doesn't clip. Its notes are about three quarters of what their meters say, and the mixture stays right.
@@ -55,6 +59,11 @@ The number seeds Stet's `random` generator, which gives the same numbers everywh
 - The shelf pictures each mixture that's still in glass, and gives it in words to a tooltip and a screen reader. A freed prize is marked as free instead.
 - Any globe shatters for its mixture, whichever prize is chosen. She passes through unbroken glass and takes nothing.
 - A dive goes straight down, and hits harder the longer it is, up to a limit. If it's let go early, she lands lightly. If the key stays down, she dives again from the top of the next bounce.
+- Only the last dive can be taken back, only once, and with no time limit. A dive counts from the moment it begins, even if it's let go early or comes from a key that stayed down. Her ordinary bounces don't count.
+- Taking back mends the glass that has shattered since. Glass that was already ringing as the dive began rings on from where it was.
+- A prize that was collected since the dive stays collected, because each is collected once and never leaves its save. So a win stands too.
+- After taking back, a dive that's still held is ignored until it's pressed afresh. Held keys go on steering, but she waits for the mouse or a finger to point again.
+- Take back is disabled whenever it would do nothing, as in a pause. A reload, Start over, Play again, changing show and taking up another tab's game each leave nothing to take back.
 - On the gong, only the main mouse button dives, and only if it's the first one down. The dive is held until every button is up.
 - She's thrown by how widely the metal vibrates where she lands, up to a limit, and can't leave the gong.
 - Leaving the window pauses the game, and lets go of any keys. A pause freezes the metal and silences it.
@@ -69,6 +78,7 @@ The number seeds Stet's `random` generator, which gives the same numbers everywh
 - A show counts as begun, and as the last played, once Play is pressed in it. The list gives a won show's best time, and the prizes of its next game once the finale is left.
 - Changing show adds no step to the browser's history, so Back leaves the page.
 - A touch screen has no tooltips. Tapping a prize puts its mixture in words on the meters.
+- Before any show's save is overwritten, it's copied aside if it can't be read or has a detail that the page doesn't know. The latest of each kind is kept, if the browser has room, under the save's key with `.unread` or `.replaced` added.
 - A save from before there were shows is show 1's. If the browser can't save, the page says so. Shows can still be changed and played, and keep their progress until the page is closed or reloaded.
 
 ## What's proved, and what's tested

@@ -123,3 +123,17 @@ test "diving at random doesn't build a roar" {
 
   expect game.stage(:crown) == :in_glass(0)
 }
+
+fn ending_of(number: ShowNumber) -> Text {
+  game = obeyed(number, 30, 600)
+  strengths = Pattern.all.map(pattern => game.gong.strength(pattern).to_fixed(6)).join(" ")
+  "{game.seconds()} s, {game.landings} landings, height {game.flea.height.to_fixed(6)}, {strengths}"
+}
+
+// These were recorded before there was a Take back.
+test "a game in which nothing is taken back plays as it always has" {
+  expect ending_of(1) == "136 s, 88 landings, height 1.106607, 0.640244 0.856617 0.753031 0.688617"
+  expect ending_of(42) == "114 s, 72 landings, height 1.113410, 0.474782 0.549099 0.640366 0.821981"
+  expect ending_of(999)
+    == "122 s, 78 landings, height 1.073545, 0.553374 0.856461 0.385785 0.876074"
+}

@@ -44,6 +44,11 @@ pub data Flea {
 
 pub fn Flea.is_diving(self) -> Bool { @motion is :diving(_) }
 
+// Whether a new dive would begin in the next tick.
+pub fn Flea.begins_dive(self, controls: Controls) -> Bool {
+  not @is_diving() and @next_motion(controls.holds_dive) is :diving(_)
+}
+
 // The limit on her drift keeps the next tick's numbers in range.
 pub spec fn Flea.is_over_gong(self) -> Bool {
   @spot.fits(1.0) and @spot.x * @spot.x + @spot.y * @spot.y <= 0.95 * 0.95 and @drift.fits(2.0)

@@ -14,7 +14,10 @@ pub fn Landing.change(self, pattern: Pattern) -> Int {
   @after.level(pattern) - @before.level(pattern)
 }
 
-// Other files can't write these fields, so `step` is the only way to change a game.
+// How things stood at one moment of a game.
+data Snapshot { gong: Gong, flea: Flea, stages: [Stage; 7] }
+
+// Other files can't write these fields, so only `step` and `take_back` can change a game.
 pub type Game {
   pub readonly show: Show,
   pub readonly gong: Gong = Gong {},
@@ -23,6 +26,7 @@ pub type Game {
   pub readonly landings: Int = 0,
   ticks: Int = 0,
   stages: [Stage; 7] = [Stage.in_glass(0); 7],
+  before_dive: Snapshot? = none,
 }
   // No method, even one that's added later, changes the show.
   claim every method { identical(@show, old @show) }
@@ -39,8 +43,9 @@ pub type Game {
     }
   }
 
-  // Nor does any feed a pattern while she's over one of its lines.
-  claim every method {
+  // Nor does any feed a pattern while she's over one of its lines. Taking back isn't a landing, and
+  // only returns the strengths that the gong had.
+  claim every method except [take_back] {
     every pattern: Pattern {
       if pattern.is_motionless_at(@flea.spot) {
         @gong.strength(pattern) <= old @gong.strength(pattern)
@@ -152,6 +157,10 @@ pub fn Game.step(edit self, controls: Controls) {
   // The clock runs until the last prize, and then stops.
   claim @ticks == old @ticks + if old @is_won() { 0 } else { 1 }
 
+  if @flea.begins_dive(controls) {
+    @before_dive = Snapshot { gong: @gong, flea: @flea, stages: @stages }
+  }
+
   if not @is_won() { @ticks += 1 }
   if move(edit @flea, edit @gong, controls) is some(landing) {
     @last_landing = landing
@@ -160,6 +169,20 @@ pub fn Game.step(edit self, controls: Controls) {
 
   for prize in Prize.all {
     @stages[Int(prize)] = @stage(prize).next(@show.globe(prize), @gong, @flea)
+  }
+}
+
+pub fn Game.can_take_back(self) -> Bool { @before_dive is not none }
+
+// Returns play to the moment just before the last dive began. The clock isn't wound back, and a
+// prize that she has collected since is hers to keep.
+pub fn Game.take_back(edit self) {
+  earlier = @before_dive.take() else return
+  @gong = earlier.gong
+  @flea = earlier.flea
+  @last_landing = none
+  for prize in Prize.all {
+    if not @has(prize) { @stages[Int(prize)] = earlier.stages[Int(prize)] }
   }
 }
 

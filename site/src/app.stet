@@ -34,6 +34,8 @@ fn press_key(event: KeyEvent) {
   if event.ctrl or event.meta or event.alt { return }
   if event.key is "p" | "P" | "Escape" {
     if not event.repeat { toggle_pause() }
+  } else if event.key is "b" | "B" {
+    if not event.repeat { session.take_back() }
   } else if session.phase == :playing {
     input.press_key(event)
   }

@@ -21,9 +21,12 @@ var held_keys = Set<Text>()
 var pointed_spot: Spot? = none
 var diving_pointers = Set<Int>()
 
+// A dive key that has been down since a dive was taken back keeps repeating, but doesn't dive.
+var is_dive_key_spent = false
+
 pub live controls = Controls {
   steering: steering(),
-  holds_dive: @diving_pointers.size > 0 or is_held(:dive),
+  holds_dive: @diving_pointers.size > 0 or (is_held(:dive) and not @is_dive_key_spent),
 }
 
 fn steering() -> Steering {
@@ -42,6 +45,7 @@ pub fn press_key(event: KeyEvent) {
   command = command_of(event.code) else return
   event.prevent_default()
   @held_keys.add(event.code)
+  if command == :dive and not event.repeat { @is_dive_key_spent = false }
 
   // Otherwise she would fly back to the resting mouse as soon as the key was let go.
   if command != :dive { @pointed_spot = none }
@@ -70,6 +74,14 @@ fn spot_meant_by(pointer: Point, show: Show) -> Spot {
 pub fn begin_dive(event: PointerEvent) { @diving_pointers.add(event.id) }
 
 pub fn end_dive(event: PointerEvent) { @diving_pointers.swap_remove(event.id) }
+
+// She stays where she's been put back until the player points again, and dives only for a fresh
+// press. Held keys go on steering.
+pub fn wait_for_fresh_dive() {
+  @is_dive_key_spent = true
+  @pointed_spot = none
+  @diving_pointers.clear()
+}
 
 pub fn release_all() {
   @held_keys.clear()

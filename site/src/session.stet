@@ -82,6 +82,14 @@ pub fn pause() {
   if @phase == :playing { @phase = :paused }
 }
 
+pub live can_take_back = @phase == :playing and @game.can_take_back()
+
+pub fn take_back() {
+  if not @can_take_back { return }
+  @game.take_back()
+  input.wait_for_fresh_dive()
+}
+
 task run_game {
   run while @phase == :playing
 

@@ -58,3 +58,12 @@ test "a hidden tab falls silent" {
   tab.hide()
   expect Speaker.hush.calls.size == hushes + 1
 }
+
+test "the speaker follows a dive that's taken back, without waiting for a frame" {
+  tab = start_game()
+  dive(tab)
+  expect last_heard() == [14, 0, 0, 0]
+  tab.press("b")
+  call = Speaker.play.calls.last() else panic("nothing was played")
+  expect call.args.tones == List.filled(4, Tone { body: 0.0, shimmer: 0.0 })
+}

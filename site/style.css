@@ -8,7 +8,7 @@
   --panel-width: 21.5rem;
 
   /* From the top of the panel to just under the dive button. */
-  --controls-height: 25.5rem;
+  --controls-height: 24.5rem;
 }
 
 body { background: #12070d }
@@ -31,8 +31,8 @@ main { display: grid; grid-template-columns: minmax(0, 1fr) var(--panel-width); 
 aside {
   display: flex;
   flex-direction: column;
-  gap: 1.1rem;
-  padding: 1.4rem;
+  gap: 0.8rem;
+  padding: 1rem 1.4rem;
   overflow-y: auto;
   border-left: 1px solid #ffd58322;
   background: #190d13;
@@ -76,7 +76,7 @@ h1 { font-size: 1.75rem }
 
 /* The meters are closer together on a short screen. */
 @media (max-height: 700px) {
-  :root { --controls-height: 21.75rem }
+  :root { --controls-height: 20.75rem }
 }
 
 /* On a phone, the meters and the dive button have to fit without scrolling. */

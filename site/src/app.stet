@@ -2,7 +2,7 @@
 import widgets/toasts
 import ./banner { Banner }
 import ./clock
-import ./dive_button { DiveButton }
+import ./dive_button { DiveButtons }
 import ./finale { Finale }
 import ./help { Help }
 import ./input
@@ -60,7 +60,7 @@ view Page() {
         gong={session.game.gong}
         goal={session.wanted_mixture}
       />
-      <DiveButton/>
+      <DiveButtons/>
       <Shelf/>
       <Toolbar/>
       <Help/>

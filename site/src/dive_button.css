@@ -1,6 +1,8 @@
-button {
+div { display: flex; gap: 0.5rem }
+
+#dive {
   display: none;
-  flex: none;
+  flex: 2;
   height: 4.2rem;
   border: 2px solid var(--gold);
   border-radius: 1.2rem;
@@ -8,12 +10,15 @@ button {
   color: #fff3e0;
   font: 700 1.3rem var(--font-heading);
   touch-action: none;
-  user-select: none;
-  -webkit-user-select: none;
 }
 
-button.held { background: #d12a52 }
+#dive.held { background: #d12a52 }
+
+#take-back { flex: 1; touch-action: manipulation }
+
+button { user-select: none; -webkit-user-select: none }
 
 @media (pointer: coarse), (any-pointer: coarse) {
-  button { display: block }
+  #dive { display: block }
+  #take-back { flex-direction: column; gap: 0.2rem; height: auto; border-radius: 1.2rem }
 }

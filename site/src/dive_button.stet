@@ -1,8 +1,19 @@
-// A touch screen has no key to hold, so it gets a large button.
+// The buttons for diving and for taking a dive back.
+import icons { Icon }
 import ./input
+import ./session
 
-pub view DiveButton() {
+pub view DiveButtons() {
+  <div>
+    <DiveButton/>
+    <TakeBackButton/>
+  </div>
+}
+
+// A touch screen has no key to hold, so it gets a large button.
+view DiveButton() {
   <button
+    id="dive"
     class.held={input.controls.holds_dive}
     on.pointerdown={input.begin_dive(event)}
     on.pointermove={}
@@ -11,5 +22,20 @@ pub view DiveButton() {
     on.contextmenu.prevent={}
   >
     "Hold to dive"
+  </button>
+}
+
+// A tap sends no click while another finger is down, so this also hears the finger lift. Any click
+// that follows finds nothing left to take back.
+view TakeBackButton() {
+  <button
+    id="take-back"
+    class="small"
+    disabled={not session.can_take_back}
+    on.click={session.take_back()}
+    on.pointerup={if event.touch { session.take_back() }}
+  >
+    <Icon name={icons.undo_2}/>
+    "Take back"
   </button>
 }

@@ -8,10 +8,19 @@ pub view Help() {
       <kbd>"Space"</kbd>
       " to "
       <b>"dive"</b> ". "
+      <kbd>"B"</kbd>
+      " or "
+      <b>"Take back"</b>
+      " undoes your last dive. "
       <kbd>"P"</kbd>
       " pauses."
     </p>
-    <p class="for-touch"><b>"Steer"</b> " by touching the gong where she should land."</p>
+    <p class="for-touch">
+      <b>"Steer"</b>
+      " by touching the gong where she should land. "
+      <b>"Take back"</b>
+      " undoes your last dive."
+    </p>
     <p>
       <b>"Sinking metal glows."</b>
       " Land on a pattern's glow to feed it, or on its rising metal to hush it. Longer dives hit harder."

@@ -101,6 +101,34 @@ test "lifting the finger lets go of the dive button, and so does an interrupted 
   expect tab.count(css(".held")) == 0
 }
 
+test "a tap on Take back takes back the last dive, and neither steers nor dives" {
+  is_still_holding = each(false, true)
+  tab = start_on_phone(375, 553)
+  wait(1s)
+  before = place_of(tab, "#flea")
+  tab.finger_down("Hold to dive", 40.0, 20.0)
+  wait(200ms)
+  expect levels(tab)[0] >= 3
+  if not is_still_holding { tab.finger_up() }
+
+  tab.finger_down("Take back", 40.0, 20.0, finger: 2)
+  tab.finger_up(finger: 2)
+  expect levels(tab) == [0, 0, 0, 0] and place_of(tab, "#flea") == before
+  wait(300ms)
+  expect levels(tab) == [0, 0, 0, 0] and place_of(tab, "#flea").x == 500.0
+  expect tab.is_disabled("Take back") and tab.count(css(".held")) == 0
+
+  if is_still_holding { tab.finger_up() }
+  tab.finger_down("Hold to dive", 40.0, 20.0)
+  wait(200ms)
+  expect levels(tab)[0] > 0
+}
+
+test "the help mentions Take back, for keys and for touch" {
+  tab = if each(true, false) { start_game() } else { start_on_phone(375, 553) }
+  expect tab.screen().contains("Take back undoes your last dive.")
+}
+
 test "the dive button is in view on a small phone, between the browser's own bars" {
   button = start_on_phone(375, 553).bounding_box("Hold to dive")
   expect button.y + button.height <= 553.0
@@ -118,8 +146,12 @@ const widths = [320, 360, 375, 390, 430, 568, 600, 601, 740, 768, 1024]
 const heights = [280, 360, 500, 501, 553, 600, 640, 700, 701, 740, 954, 1300]
 
 fn is_playable(tab: BrowserTab, height: Int) -> Bool {
-  boxes = tab.bounding_boxes(css("#scene, .meter")) + [tab.bounding_box("Hold to dive")]
+  (dive, take_back) = (tab.bounding_box("Hold to dive"), tab.bounding_box("Take back"))
+  boxes = tab.bounding_boxes(css("#scene, .meter")) + [dive, take_back]
   boxes.all(box => box.y >= -0.5 and box.y + box.height <= F64(height) + 0.5)
+    and take_back.y == dive.y
+    and take_back.x >= dive.x + dive.width
+    and min(take_back.width, take_back.height) >= 44.0
     and tab.bounding_box(css("#scene")).width >= 200.0
     and not tab.overflows_horizontally(css("html, aside"))
 }
@@ -138,7 +170,7 @@ fn sizes_that_fail(tab: BrowserTab, fits: fn(Int) -> Bool) -> List<(Int, Int)> {
   misfits
 }
 
-test "any touch screen shows the stage, the meters and the dive button without scrolling" {
+test "any touch screen shows the stage, the meters, the dive button and Take back without scrolling" {
   set_time_limit(2m)
   tab = start_on_phone(390, 740)
   expect sizes_that_fail(tab, height => is_playable(tab, height)) == []

@@ -14,6 +14,7 @@ fn is_diving(tab: BrowserTab) -> Bool { tab.attribute(css("#flea"), "data-pose")
 
 fn expect_nothing_to_take_back(tab: BrowserTab) {
   before = scene(tab)
+  expect tab.is_disabled("Take back")
   tab.press("b")
   expect scene(tab) == before
 }
@@ -27,7 +28,12 @@ test "taking back the first dive silences the gong, and the clock runs on" {
   wait(2700ms)
   expect levels(tab)[0] > 5 and tab.texts(role(:timer)) == ["0:03"]
 
-  tab.press(each("b", "shift+b"))
+  if each(some("b"), some("shift+b"), none) is some(key) {
+    tab.press(key)
+  } else {
+    tab.click("Take back")
+  }
+
   expect scene(tab) == at_first and levels(tab) == [0, 0, 0, 0]
   expect tab.texts(role(:timer)) == ["0:03"] and tab.count(css(".flash, .outcome")) == 0
   wait(1s)
@@ -107,7 +113,7 @@ test "taking back puts the sugar cube in its glass again, with its mixture and t
 
   wait(1s)
   expect advice(tab) == "Grab the sugar cube" and tab.count(css(".shelf .free")) == 1
-  tab.press("b")
+  tab.click("Take back")
   expect levels(tab) == before and advice(tab) == "Feed Halo"
   expect tab.count(css(".glass")) == 7 and tab.count(css(".shelf .bars")) == 7
 
@@ -185,6 +191,17 @@ test "a dive can't be taken back in a pause, but can after Resume" {
   tab.press("p")
   expect_nothing_to_take_back(tab)
   tab.click("Resume")
+  expect levels(tab) == [14, 0, 0, 0] and not tab.is_disabled("Take back")
+  tab.press("b")
+  expect levels(tab) == [0, 0, 0, 0]
+}
+
+test "the keys still work once the button that had the focus is disabled" {
+  tab = start_game()
+  dive(tab)
+  if each(true, false) { tab.click("Take back") } else { tab.press_in("Take back", "enter") }
+  expect levels(tab) == [0, 0, 0, 0] and tab.is_disabled("Take back")
+  dive(tab)
   expect levels(tab) == [14, 0, 0, 0]
   tab.press("b")
   expect levels(tab) == [0, 0, 0, 0]

@@ -19,10 +19,13 @@ fn key_of(number: ShowNumber) -> Text {
 
 fn unread_key_of(number: ShowNumber) -> Text { "{key_of(number)}.unread" }
 
+fn replaced_key_of(number: ShowNumber) -> Text { "{key_of(number)}.replaced" }
+
 pub proof fn keys_differ(first: ShowNumber, second: ShowNumber) {
   // No show is saved over another, or put aside over another.
   claim if key_of(first) == key_of(second) { first == second }
   claim unread_key_of(first) != key_of(second)
+  claim replaced_key_of(first) != key_of(second)
 }
 
 // `text` is what the browser had when this tab last looked. If it refuses a save, `saved` is ahead
@@ -38,6 +41,11 @@ pub live last_played: ShowNumber = @last_played_slot.value
 fn read(number: ShowNumber) -> Entry {
   text = Storage.get(:local, key_of(number)) else return Entry { text: none, saved: none }
   Entry { text, saved: json.try_decode<Saved>(text) }
+}
+
+fn has_unknown_details(text: Str) -> Bool {
+  _ = json.decode_saved<Saved>(text) catch _ { return true }
+  false
 }
 
 // It's none for a show that hasn't been begun.
@@ -69,11 +77,17 @@ pub fn keep(game: Game) {
 fn note_played(number: ShowNumber) { @last_played_slot.set(number) }
 
 fn write(number: ShowNumber, saved: Saved) {
-  claim before Storage.set(_, key, _) { key == key_of(number) or key == unread_key_of(number) }
+  claim before Storage.set(_, key, _) {
+    key == key_of(number) or key == unread_key_of(number) or key == replaced_key_of(number)
+  }
 
-  // A save that can't be read may be a later version's, so it's put aside.
-  if @entries[number - 1] is Entry { text: some(unread), saved: none } {
-    _ = Storage.set(:local, unread_key_of(number), unread)
+  // A save that can't be read, or not all of it, may be a later version's, so it's put aside.
+  if @entries[number - 1].text is some(earlier) {
+    if json.try_decode<Saved>(earlier) is none {
+      _ = Storage.set(:local, unread_key_of(number), earlier)
+    } else if has_unknown_details(earlier) {
+      _ = Storage.set(:local, replaced_key_of(number), earlier)
+    }
   }
 
   text = json.encode(saved)

@@ -1,5 +1,7 @@
 import test_tabs { BrowserTab, becomes_true, css, open_blank_tab, open_tab, role, wait }
-import ./page_helpers { advice, all_seven, dive, levels, place_of, shatter_glass, start_game }
+import ./page_helpers {
+  advice, all_seven, dive, levels, place_of, shatter_glass, standing, start_game,
+}
 import ./prizes { Prize }
 
 with test_tabs
@@ -31,6 +33,61 @@ test "a save that can't be read gives a new game, and is put aside" {
   text = each("gong", `{"progress":{"collected":["key"],"seconds":-4}}`)
   tab = resume(text)
   expect tab.texts(css("#count")) == ["0 of 7 prizes"] and tab.stored(:local, "game.unread") == text
+}
+
+const with_medals = `{"progress":{"collected":["key"],"seconds":58},"medals":3}`
+const with_inner_medals = `{ "progress": {"collected":["key"], "medals":[3], "seconds":58} }`
+
+test "a save with a detail that the page doesn't know opens, and is copied aside as it was" {
+  set_time_limit(2m)
+  (number, key) = each((1, "game"), (42, "game/42"))
+  text = each(with_medals, with_inner_medals)
+  tab = open_blank_tab()
+  tab.store(:local, key, text)
+  tab.visit("/?show={number}")
+  expect standing(tab) == "Show {number}, 0:58, 1 of 7 prizes" and tab.is_visible("Key, collected")
+  play_for(tab, "Play", 2200ms)
+  expect tab.stored(:local, "{key}.replaced") == text
+
+  // The page's own saves don't take the copy's place.
+  tab.reload()
+  expect standing(tab) == "Show {number}, 1:00, 1 of 7 prizes"
+  play_for(tab, "Play", 1200ms)
+  expect tab.stored(:local, "{key}.replaced") == text
+  expect tab.stored_keys(:local).filter(name => name.starts_with("game")).sorted()
+    == [key, "{key}.replaced"]
+}
+
+test "an unknown detail that another tab saves is copied aside too, even on starting over" {
+  tab = start_game()
+  tab.store(:local, "game", with_inner_medals)
+  play_for(tab, "Resume", 200ms)
+  expect tab.stored(:local, "game.replaced") == with_inner_medals
+
+  tab.store(:local, "game", with_medals)
+  tab.click("Start over")
+  tab.click("Yes, start over")
+  expect tab.stored(:local, "game.replaced") == with_medals
+}
+
+test "a save that the page knows all of isn't copied aside" {
+  tab = resume(
+    each(`{}`, `{ "best_seconds": 90, "progress": {"seconds":58} }`, `{"best_seconds":null}`)
+  )
+  wait(1200ms)
+  expect tab.stored_keys(:local).filter(name => name.starts_with("game")) == ["game"]
+}
+
+test "a save is still copied aside if the browser had no room at first" {
+  (text, key) = each((with_medals, "game.replaced"), ("gong", "game.unread"))
+  tab = open_tab("/")
+  tab.store(:local, "game", text)
+  tab.set_storage_full(true)
+  play_for(tab, "Play", 1200ms)
+  expect tab.stored(:local, "game") == text and tab.stored(:local, key) is none
+  tab.set_storage_full(false)
+  play_for(tab, "Resume", 1200ms)
+  expect tab.stored(:local, "game") != text and tab.stored(:local, key) == text
 }
 
 test "the last prize stops the clock, and the quicker time is kept as the best" {

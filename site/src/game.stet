@@ -53,10 +53,33 @@ pub type Game {
     }
   }
 
+  // Nor does any lower the clock.
+  claim every method { @ticks >= old @ticks }
+
+  // No prize was further on before the last dive than it is now, so going back can't free one.
+  claim if @before_dive is some(earlier) {
+    every prize: Prize {
+      match earlier.stages[Int(prize)] {
+        :in_glass(_) => true
+        :bare => @stages[Int(prize)] is not :in_glass(_)
+        :collected => @stages[Int(prize)] is :collected
+      }
+    }
+  }
+
+// She's over the gong, and would be after taking back.
+spec fn Game.keeps_her_over_gong(self) -> Bool {
+  @flea.is_over_gong() and if @before_dive is some(earlier) { earlier.flea.is_over_gong() }
+}
+
+spec fn Game.has_landed_dive_since(self, earlier: Game) -> Bool {
+  @landings > earlier.landings and @last_landing is some(landing) and landing.was_dive
+}
+
 pub fn Game.new(show: Show) -> Game {
   claim identical(result.show, show)
   claim every prize: Prize { result.stage(prize) == :in_glass(0) }
-  claim result.flea.is_over_gong()
+  claim result.keeps_her_over_gong() and not result.can_take_back()
 
   Game { show }
 }
@@ -80,7 +103,7 @@ pub fn Game.resume(show: Show, progress: Progress) -> Game {
     result.stage(prize) == if progress.collected.has(prize) { :collected } else { :in_glass(0) }
   }
 
-  claim result.flea.is_over_gong()
+  claim result.keeps_her_over_gong() and not result.can_take_back()
 
   var game = Game { show, ticks: Int(progress.seconds) * ticks_per_second }
   for prize in Prize.all {
@@ -153,9 +176,25 @@ pub fn Game.step(edit self, controls: Controls) {
 
   // She can't leave the gong.
   claim if old @flea.is_over_gong() and controls.steering.is_in_range() { @flea.is_over_gong() }
+  claim if old @keeps_her_over_gong() and controls.steering.is_in_range() { @keeps_her_over_gong() }
 
   // The clock runs until the last prize, and then stops.
   claim @ticks == old @ticks + if old @is_won() { 0 } else { 1 }
+
+  // The gong and the flea move on by the controls and nothing else in the game, such as its clock
+  // or a dive that could be taken back. So the same dive from the same moment lands the same way.
+  claim identical((@flea, @gong), moved(old @flea, old @gong, controls))
+
+  // The moment before a dive is kept until the next one begins, even if it lands in its first tick.
+  claim if not old @flea.is_diving() and (@flea.is_diving() or @has_landed_dive_since(old self)) {
+    identical(@before_dive, some(Snapshot {
+      gong: old @gong,
+      flea: old @flea,
+      stages: old @stages,
+    }))
+  } else {
+    identical(@before_dive, old @before_dive)
+  }
 
   if @flea.begins_dive(controls) {
     @before_dive = Snapshot { gong: @gong, flea: @flea, stages: @stages }
@@ -177,6 +216,27 @@ pub fn Game.can_take_back(self) -> Bool { @before_dive is not none }
 // Returns play to the moment just before the last dive began. The clock isn't wound back, and a
 // prize that she has collected since is hers to keep.
 pub fn Game.take_back(edit self) {
+  // It gives exactly the gong, the flea and the glass of that moment, or else does nothing.
+  claim match old @before_dive {
+    some(kept) => identical(@gong, kept.gong)
+      and identical(@flea, kept.flea)
+      and every prize: Prize {
+        if not old @has(prize) { @stage(prize) == kept.stages[Int(prize)] }
+      }
+    none => identical(self, old self)
+  }
+
+  // It works only once, and the clock stays as it is.
+  claim not @can_take_back() and @ticks == old @ticks
+
+  // It can't cost a prize, win one or break any glass.
+  claim every prize: Prize {
+    @has(prize) == old @has(prize)
+      and if old @stage(prize) is :in_glass(_) { @stage(prize) is :in_glass(_) }
+  }
+
+  claim if old @keeps_her_over_gong() { @keeps_her_over_gong() }
+
   earlier = @before_dive.take() else return
   @gong = earlier.gong
   @flea = earlier.flea
@@ -195,6 +255,12 @@ pub fn Game.forecast(self) -> Landing {
       return landing
     }
   }
+}
+
+spec fn moved(flea: Flea, gong: Gong, controls: Controls) -> (Flea, Gong) {
+  var next_flea = copy flea, next_gong = copy gong
+  _ = move(edit next_flea, edit next_gong, controls)
+  (next_flea, next_gong)
 }
 
 fn move(edit flea: Flea, edit gong: Gong, controls: Controls) -> Landing? {

@@ -93,7 +93,7 @@ Distances are in percent of the gong's radius. A proof about one allows a billio
 
 **A landing on a pattern's motionless line adds nothing to that pattern.**
 - Proved: a spot on the gong counts as being on a line just when it's within 2% of it. Halo's is a ring at 62%, and Seesaw, Clover and Star have one, two and three diameters, evenly spaced. A pattern's shape is still on its lines, and moves everywhere that doesn't count as one.
-- Proved: a landing on a line leaves the pattern exactly as it was. Whatever the player does, no pattern grows in a tick that ends with the flea over one of its lines, or in a tick that counts no landing.
+- Proved: a landing on a line leaves the pattern exactly as it was. Whatever the player does, no pattern grows in a tick that ends with the flea over one of its lines, or in a tick that counts no landing. Taking back isn't a tick or a landing, and restores the strengths wherever she is.
 - Only tested: the lines are drawn in those places. A landing anywhere else does feed or damp the pattern, and the gong rings and fades, as a plain model of four springs does.
 
 **Everything on the gong shows the same moment of its motion,** so a dashed line is seen where its pattern is motionless, however loud the gong.
@@ -106,18 +106,23 @@ Distances are in percent of the gong's radius. A proof about one allows a billio
 - Only tested: what's saved, and when the page swaps one game for another. Starting over asks first, and tabs on one show share its game, so that an old tab can't erase a prize.
 
 **Each prize needs a different mixture.**
-- Proved: glass breaks on the 90th tick in a row that the gong sounds its mixture, and at no other time. In any show, no sound is the mixture of two prizes. For a dealt show, that's because the deal checks each hand, and draws again if it fails.
+- Proved: glass breaks on the 90th tick in a row that the gong sounds its mixture, and at no other time. Ticks that were taken back don't count, and the row goes on from before the dive. In any show, no sound is the mixture of two prizes. For a dealt show, that's because the deal checks each hand, and draws again if it fails.
 - Only tested: which patterns and levels make up each mixture, and that the shelf, the meters and the coach give them.
 
 **A show is the same for everyone, and can be won.**
 - Only tested, but for every show: the deal ends and keeps all of its rules, its mixtures and places are the ones that were first dealt, and a simulated player who obeys the coach wins from silence. Three shows are also read back from the page.
 
 **Nothing done in one show changes another's prizes, clock or best time.**
-- Proved: a tab only ever saves under the key of the show that it has on, and no two shows have the same key. The compiler checks that its only other writers are those for the sound switch and the last show played.
-- Only tested: that each show is opened with its own save, that an old save opens as show 1, and that tabs on different shows don't pause each other.
+- Proved: a tab only ever saves, or copies a save aside, under the keys of the show that it has on. No two shows have the same key, and no copy lands on a save. The compiler checks that its only other writers are those for the sound switch and the last show played.
+- Only tested: that each show is opened with its own save, that an old save opens as show 1, that a save is copied aside when it should be, and that tabs on different shows don't pause each other.
+
+**Taking back gives exactly the gong and the flea of the moment before the last dive, and never lowers the clock.**
+- Proved: the game keeps the gong, the flea and the glass from just before each dive begins, and no other tick changes what it kept. Taking back restores just those, except that a collected prize stays collected. It wins no prize, breaks no glass, and leaves nothing more to take back. A new or resumed game has nothing to take back.
+- Proved: taking back leaves the clock as it is, and no method of a game lowers it. In each tick, the gong and the flea move on by the controls and nothing else in the game, so the same dive from the same moment lands the same way.
+- Only tested: the button and the B key, that they do nothing in a pause, that a held dive is ignored afterward, and that the picture and the sound follow. Three whole games with nothing taken back end just as they did before there was a Take back.
 
 **She can't leave the gong, and the clock stops at the last prize.**
-- Proved: she starts over the gong and stays within 95% of its center, for any steering whose numbers are under a million. The clock counts every tick until the last prize, and none after it.
+- Proved: she starts over the gong and stays within 95% of its center, even after taking back, for any steering whose numbers are under a million. The clock counts every tick until the last prize, and none after it.
 - Only tested: the steering that keys and pointers give, and that there are 120 ticks in a second at slow and fast frame rates.
 
 The rest is only tested: the flea's flight, pausing, the coach, the address, choosing a show, the tags' forecast, that they're clear of her shadow and in view, the controls and the layout on phones and tablets. Checked at run time: that the gong never rings backward in time, and the indexes and ranges that the compiler couldn't prove.

@@ -76,6 +76,18 @@ test("landings, breaking glass and a prize add no sound of their own", async () 
   expect(sourcesStarted == sourcesAtFirst, "nothing has started to sound since the first note")
 })
 
+test("taking a dive back brings back the sound from before it", async () => {
+  await dive()
+  await expectMetersHeard("after the first dive")
+  await click("Take back")
+  await expectSilence("once that's taken back")
+
+  await feedAll(50)
+  await dive()
+  await click("Take back")
+  await expectMetersHeard("once a dive on a loud gong is taken back")
+})
+
 const waysToSilence = [
   ["pausing", () => click("Pause"), () => click("Resume")],
   ...waysToLeave.map(([way, leave]) => [way, leave, () => click("Resume")]),

@@ -83,49 +83,56 @@ The number seeds Stet's `random` generator, which gives the same numbers everywh
 
 ## What's proved, and what's tested
 
-Distances are in percent of the gong's radius. A proof about one allows a billionth of the radius for rounding.
+The game moves on in ticks, 120 to a second. Distances are in percent of the gong's radius, and a proof about one allows a billionth of the radius for rounding.
+
+No proof says what's drawn, so what the stage, the meters, the shelf and the clock show is only tested.
 
 **The sound and the visible surface come from the same pattern strengths.** One value holds them, and the page makes no sound but the gong's.
-- Proved: whenever the page gives the speaker its volumes, each pattern's is that pattern's strength in the game at that moment. It gives none in a pause or with the sound off. A volume is above zero whenever its wave lifts or lowers the metal, and a meter's level is the strength, rounded.
+- Proved: whenever the page sets the speaker's volumes, each pattern's note gets that pattern's strength at that moment. The proof leaves out the high overtones. The page asks for no note in a pause or with the sound off. A pattern that's moving the metal has a volume above zero, and its level is its strength, rounded.
 - Checked by the compiler: only speaker.stet can use the browser's audio, only sound.stet can give it volumes, and no markup can load a recording.
 - Only tested: that the speaker is told of every change, and what it then does. A script listens to the built game from a whisper to a roar. Each note is at its own pitch and as loud as its meter says, to within about 2 levels, except that a loud gong is turned down as a whole. Each one's strongest overtone is measured too, but not the rest. A pause, leaving and the sound switch bring silence.
 - Only tested: the metal's height, its paint and its outlines follow the strengths. Each pattern glows in its own color where it's sinking, which is where a landing feeds it.
 
 **A landing on a pattern's motionless line adds nothing to that pattern.**
-- Proved: a spot on the gong counts as being on a line just when it's within 2% of it. Halo's is a ring at 62%, and Seesaw, Clover and Star have one, two and three diameters, evenly spaced. A pattern's shape is still on its lines, and moves everywhere that doesn't count as one.
-- Proved: a landing on a line leaves the pattern exactly as it was. Whatever the player does, no pattern grows in a tick that ends with the flea over one of its lines, or in a tick that counts no landing. Taking back isn't a tick or a landing, and restores the strengths wherever she is.
-- Only tested: the lines are drawn in those places. A landing anywhere else does feed or damp the pattern, and the gong rings and fades, as a plain model of four springs does.
+- Proved: a spot on the gong counts as being on a line just when it's within 2% of it. Halo's is a ring at 62%, and Seesaw, Clover and Star have one, two and three diameters, evenly spaced. A pattern doesn't move the metal along the middle of its lines, and does move every spot that's off them.
+- Proved: a landing on a line leaves the pattern exactly as it was. In play, a pattern grows only when the game counts a landing, and never while she's over one of its lines. Taking back is the exception: it restores the earlier strengths wherever she is.
+- Only tested: the game counts a landing only when she reaches the metal, and the lines are drawn in those places. A landing anywhere else does feed or damp the pattern, and the gong rings and fades, as a plain model of four springs does.
 
 **Everything on the gong shows the same moment of its motion,** so a dashed line is seen where its pattern is motionless, however loud the gong.
 - Only tested: in consecutive frames of the built game, from a whisper to a roar, each line, groove, rope, cross, ring, flash and shadow stays within 1 unit of its spot of the metal, in a picture 1000 wide. The painted metal ends within 3 of the rim.
 
 **Each prize is collected once, and only by touching it.**
 - Proved: she touches a prize just when she's within 9% of where it hangs in the game's show, in a straight line, and never from a height of 35% or less.
-- Proved: in play, a prize is collected exactly when it's out of its glass and she touches it, and then it stays collected. No method of a game, even a later one, can change its show, take a prize back or give one that she isn't touching. A new game has none. The progress that's made for saving lists just the collected prizes, and a resumed game has just those listed.
-- Only tested: her own hop is 26%, prizes are drawn where they hang, and the shelf counts them.
-- Only tested: what's saved, and when the page swaps one game for another. Starting over asks first, and tabs on one show share its game, so that an old tab can't erase a prize.
+- Proved: in play, a prize is collected exactly when it's out of its glass and she touches it, and then it stays collected. Nothing within a game, including Take back, can change its show, cost her a prize or give her one that she isn't touching.
+- Proved: a new game has no prizes. A game's list of prizes for saving has just the collected ones, and a game resumed from such a list has just those.
+- Only tested: her own hop is 26%, and prizes are drawn where they hang.
+- Only tested: that the list reaches the browser's storage and comes back, and when the page swaps one game for another. Starting over asks first, and tabs on one show share its game, so that an old tab can't erase a prize.
 
 **Each prize needs a different mixture.**
-- Proved: glass breaks on the 90th tick in a row that the gong sounds its mixture, and at no other time. Ticks that were taken back don't count, and the row goes on from before the dive. In any show, no sound is the mixture of two prizes. For a dealt show, that's because the deal checks each hand, and draws again if it fails.
+- Proved: glass breaks on the 90th tick in a row that the gong sounds its mixture, and at no other time. Taking back returns its count of ticks to what it was before the dive.
+- Proved: in any show, no sound is the mixture of two prizes. For a dealt show, that's because the deal checks each hand, and draws again if it fails.
 - Only tested: which patterns and levels make up each mixture, and that the shelf, the meters and the coach give them.
 
 **A show is the same for everyone, and can be won.**
 - Only tested, but for every show: the deal ends and keeps all of its rules, its mixtures and places are the ones that were first dealt, and a simulated player who obeys the coach wins from silence. Three shows are also read back from the page.
 
 **Nothing done in one show changes another's prizes, clock or best time.**
-- Proved: a tab only ever saves, or copies a save aside, under the keys of the show that it has on. No two shows have the same key, and no copy lands on a save. The compiler checks that its only other writers are those for the sound switch and the last show played.
-- Only tested: that each show is opened with its own save, that an old save opens as show 1, that a save is copied aside when it should be, and that tabs on different shows don't pause each other.
+- Proved: when a tab saves a game or copies a save aside, it writes only under the storage keys of the show that it has on. None of those is the key of another show's save.
+- Checked by the compiler: the page's own code writes to storage in only two other places, for the sound switch and the last show played. That those two leave the saves alone is only tested.
+- Only tested: what's written under a show's keys, including its clock, its best time and the copy of a save.
+- Only tested: each show opens with its own save, an old save opens as show 1, and tabs on different shows don't pause each other.
 
 **Taking back gives exactly the gong and the flea of the moment before the last dive, and never lowers the clock.**
-- Proved: the game keeps the gong, the flea and the glass from just before each dive begins, and no other tick changes what it kept. Taking back restores just those, except that a collected prize stays collected. It wins no prize, breaks no glass, and leaves nothing more to take back. A new or resumed game has nothing to take back.
-- Proved: taking back leaves the clock as it is, and no method of a game lowers it. In each tick, the gong and the flea move on by the controls and nothing else in the game, so the same dive from the same moment lands the same way.
-- Only tested: the button and the B key, that they do nothing in a pause, that a held dive is ignored afterward, and that the picture and the sound follow. Three whole games with nothing taken back end just as they did before there was a Take back.
+- Proved: the game remembers the gong, the flea and the glass from just before each dive, until the next dive begins. Taking back restores them exactly, except that a collected prize stays collected. It wins no prize, breaks no glass, and leaves nothing more to take back. A new or resumed game has nothing to take back.
+- Proved: taking back leaves the clock as it is, and nothing within a game lowers it.
+- Proved: what the gong and the flea do next depends only on how they are now and on the controls. So the same dive lands the same way, if it begins on the first tick after taking back. Play doesn't wait for it, and a later dive meets the metal further on in its swing.
+- Only tested: which presses begin a dive, that the button and the B key work in play and not in a pause, that a held dive is ignored afterward, and that the picture and the sound follow. Three whole games with nothing taken back end just as they did before there was a Take back.
 
 **She can't leave the gong, and the clock stops at the last prize.**
-- Proved: she starts over the gong and stays within 95% of its center, even after taking back, for any steering whose numbers are under a million. The clock counts every tick until the last prize, and none after it.
-- Only tested: the steering that keys and pointers give, and that there are 120 ticks in a second at slow and fast frame rates.
+- Proved: she's always within 95% of the gong's center, even after taking back, as long as she's steered by numbers under a million. The clock counts every tick until the last prize, and none after it.
+- Only tested: the steering that keys and pointers give, which is by numbers up to 1, and that there are 120 ticks in a second at slow and fast frame rates.
 
-The rest is only tested: the flea's flight, pausing, the coach, the address, choosing a show, the tags' forecast, that they're clear of her shadow and in view, the controls and the layout on phones and tablets. Checked at run time: that the gong never rings backward in time, and the indexes and ranges that the compiler couldn't prove.
+The rest is only tested: the flea's flight, pausing, the coach, the address, choosing a show, the tags' forecast, that they're clear of her shadow and in view, the controls and the layout on phones and tablets. The layout is tested from 320 by 500 upright and 568 by 280 sideways, and REVIEWS.md says what goes wrong on smaller screens. Checked at run time: that the gong never rings backward in time, and the indexes and ranges that the compiler couldn't prove.
 
 The proofs about what the page gives the speaker and where it saves assume Stet's experimental model of a page. The others are about plain functions.
 

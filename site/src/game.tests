@@ -16,6 +16,11 @@ fn played(stretches: [Stretch]) -> Game {
   game
 }
 
+// A game in which every prize is out of its glass.
+pub fn with_prizes_free(show: Show, gong: Gong, flea: Flea = Flea {}) -> Game {
+  Game { show, gong, flea, stages: [Stage.bare; 7] }
+}
+
 test "the forecast is just what a dive then does" (stretches: List<Stretch>) {
   var game = played(stretches)
   while game.flea.motion == :rebounding { game.step(Controls {}) }

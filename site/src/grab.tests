@@ -1,17 +1,20 @@
 // Doing as the coach says when it says "Grab".
 import ./coach { advise }
-import ./flea { Controls, Flea, Steering }
+import ./flea { Controls, Flea, Steering, throw_height, ticks_per_second }
 import ./game { Game, with_prizes_free }
 import ./gong { Gong }
-import ./helpers { gong_at }
+import ./helpers { AnyGong, AnySpot, gong_at }
 import ./prizes { Prize }
-import ./shows { Show }
+import ./shows { Show, ShowNumber }
 import ./spot { Spot }
 
-// Holds each arrow until she's nearly level with the ring.
-fn arrows_toward(ring: Spot, flea: Flea) -> Steering {
+// How someone steers for the ring, and how long after the bounce they begin.
+data Player { uses_keys: Bool = true, ticks_late: Int = 0 }
+
+// By keys, each arrow is held until she's nearly level with the ring.
+fn Player.steering(self, flea: Flea, ring: Spot) -> Steering {
   gap = ring - flea.spot
-  :along(Spot { x: arrow(gap.x), y: arrow(gap.y) })
+  if @uses_keys { :along(Spot { x: arrow(gap.x), y: arrow(gap.y) }) } else { :toward(ring) }
 }
 
 fn arrow(gap: F64) -> F64 {
@@ -19,11 +22,12 @@ fn arrow(gap: F64) -> F64 {
 }
 
 // Bounces on a spot, and says whether she takes the prize before her next landing.
-fn is_taken_from(spot: Spot, show: Show, gong: Gong, prize: Prize) -> Bool {
+fn Player.takes_from(self, spot: Spot, show: Show, gong: Gong, prize: Prize) -> Bool {
   var game = with_prizes_free(show, gong, flea: Flea { spot, height: gong.height_at(spot) })
   while game.landings == 0 { game.step(Controls {}) }
+  for _ in 0..@ticks_late { game.step(Controls {}) }
   while game.landings == 1 and not game.has(prize) {
-    game.step(Controls { steering: arrows_toward(show.globe(prize).spot, game.flea) })
+    game.step(Controls { steering: @steering(game.flea, show.globe(prize).spot) })
   }
 
   game.has(prize)
@@ -42,7 +46,7 @@ test "a bounce on the cross gets her to the prize by keys" {
   advice = advise(with_prizes_free(show, gong), prize)
   expect advice.headline() == "Grab the {prize.title.lower_ascii()}"
   expect not advice.marks(gong).is_empty()
-  for cross in advice.marks(gong) { expect is_taken_from(cross, show, gong, prize) }
+  for cross in advice.marks(gong) { expect Player {}.takes_from(cross, show, gong, prize) }
 }
 
 test "with Seesaw at 30, the coach asks for more before show 96's sugar cube" {
@@ -53,4 +57,61 @@ test "with Halo alone, the cross for show 1's sugar cube is at the center" {
   gong = gong_at([each(35, 43, 70, 100)])
   advice = advise(with_prizes_free(Show(1), gong), :sugar)
   expect advice.headline() == "Grab the sugar cube" and advice.marks(gong) == [Spot {}]
+}
+
+// Lets the gong fade, and tries each cross until the coach stops saying "Grab". The player is a
+// quarter of a second late, and lands beside the cross by `miss`.
+fn expect_grab_to_work(show: Show, take gong: Gong, prize: Prize, miss: Spot) {
+  loop {
+    advice = advise(with_prizes_free(show, gong), prize)
+    if advice == :get_louder { return }
+    expect not advice.marks(gong).is_empty()
+    for cross in advice.marks(gong) {
+      for uses_keys in [true, false] {
+        player = Player { uses_keys, ticks_late: ticks_per_second / 4 }
+        expect player.takes_from(cross + miss, show, gong, prize)
+      }
+    }
+
+    gong.ring(1.0)
+  }
+}
+
+test "whenever the coach says Grab, a bounce on the cross reaches the prize, by keys or pointer" (
+  number: ShowNumber,
+  start: AnyGong,
+  miss: AnySpot,
+) {
+  set_time_limit(2m)
+  for prize in Prize.all {
+    expect_grab_to_work(Show(number), start.gong(), prize, miss.spot() * 0.03)
+  }
+}
+
+test "in every show, Grab works as each prize's own mixture fades" {
+  set_time_limit(3m)
+  hundreds = each(0..10)
+  for number in max(100 * hundreds, 1)..100 * (hundreds + 1) {
+    show = Show(number)
+    for prize in Prize.all {
+      levels = show.globe(prize).mixture.bands.map(band => band.low)
+      miss = Spot.polar(0.03, F64(number))
+      expect_grab_to_work(show, gong_at(levels, phase: F64(number)), prize, miss)
+    }
+  }
+}
+
+test "the coach doesn't say Louder when a bounce would easily do" (
+  number: ShowNumber,
+  start: AnyGong,
+  at: AnySpot,
+) {
+  (show, gong, spot) = (Show(number), start.gong(), at.spot() * 0.88)
+  for prize in Prize.all {
+    is_easy = throw_height(gong, spot) >= prize.height + 0.05
+      and Player { ticks_late: ticks_per_second }.takes_from(spot, show, gong, prize)
+    if is_easy {
+      expect advise(with_prizes_free(show, gong), prize) != :get_louder
+    }
+  }
 }

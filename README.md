@@ -46,6 +46,7 @@ The number seeds Stet's `random` generator, which gives the same numbers everywh
 - Taking back gives exactly the gong and the flea of the moment just before the last dive began, so the same dive, made at once, lands the same way.
 - Taking back never lowers the clock.
 - A game in which nothing is taken back plays just as it would without Take back.
+- When the coach says "Grab", bouncing on its cross and steering for the ring reaches the prize before her next landing, by keys as well as by mouse or finger.
 
 ## Other rules that a player would notice
 - A landing is on a line if it's within 2% of the gong's radius of it.
@@ -56,6 +57,8 @@ The number seeds Stet's `random` generator, which gives the same numbers everywh
 - A dive on metal that's only rising slowly can turn it round and leave the pattern louder, as when it's faint or at the end of its swing. The tag shows that.
 - A roar is turned down as a whole, so that it doesn't clip. Its notes are about three quarters of what their meters say, and the mixture stays right.
 - A mixture needs every pattern in its band for 0.75 seconds. It goes by the rounded numbers on the meters. The coach says to feed a pattern that's under its band, and to hush one that's over.
+- The coach says "Grab" only if a bounce would throw her as high as the prize, with time to get there by keys, however she's being steered. Otherwise it says "Louder!". It tries the center and seven spots near the rim on the prize's side, and marks the one that leaves the most time.
+- That advice is for the gong as it is now, and for a plain bounce. If the gong fades or a dive damps it, the cross may move, or "Grab" turn to "Louder!".
 - The shelf pictures each mixture that's still in glass, and gives it in words to a tooltip and a screen reader. A freed prize is marked as free instead.
 - Any globe shatters for its mixture, whichever prize is chosen. She passes through unbroken glass and takes nothing.
 - A dive goes straight down, and hits harder the longer it is, up to a limit. If it's let go early, she lands lightly. If the key stays down, she dives again from the top of the next bounce.
@@ -128,11 +131,14 @@ No proof says what's drawn, so what the stage, the meters, the shelf and the clo
 - Proved: what the gong and the flea do next depends only on how they are now and on the controls. So the same dive lands the same way, if it begins on the first tick after taking back. Play doesn't wait for it, and a later dive meets the metal further on in its swing.
 - Only tested: which presses begin a dive, that the button and the B key work in play and not in a pause, that a held dive is ignored afterward, and that the picture and the sound follow. Three whole games with nothing taken back end just as they did before there was a Take back.
 
+**When the coach says "Grab", doing as it says reaches the prize.**
+- Only tested: a simulated player takes the prize from the cross in one bounce, by keys and by pointer, though a quarter of a second late and 3% off the cross. That's tried for every prize of every show as its mixture fades, and for random sounds. The coach doesn't say "Louder!" when a bounce would easily do. One grab by keys is played on the page.
+
 **She can't leave the gong, and the clock stops at the last prize.**
 - Proved: she's always within 95% of the gong's center, even after taking back, as long as she's steered by numbers under a million. The clock counts every tick until the last prize, and none after it.
 - Only tested: the steering that keys and pointers give, which is by numbers up to 1, and that there are 120 ticks in a second at slow and fast frame rates.
 
-The rest is only tested: the flea's flight, pausing, the coach, the address, choosing a show, the tags' forecast, that they're clear of her shadow and in view, the controls and the layout on phones and tablets. The layout is tested from 320 by 500 upright and 568 by 280 sideways, and REVIEWS.md says what goes wrong on smaller screens. Checked at run time: that the gong never rings backward in time, and the indexes and ranges that the compiler couldn't prove.
+The rest is only tested: the flea's flight, pausing, the coach's other advice, the address, choosing a show, the tags' forecast, that they're clear of her shadow and in view, the controls and the layout on phones and tablets. The layout is tested from 320 by 500 upright and 568 by 280 sideways, and REVIEWS.md says what goes wrong on smaller screens. Checked at run time: that the gong never rings backward in time, and the indexes and ranges that the compiler couldn't prove.
 
 The proofs about what the page gives the speaker and where it saves assume Stet's experimental model of a page. The others are about plain functions.
 

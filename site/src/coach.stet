@@ -1,20 +1,25 @@
 // What the player should try next, and where.
 import math { tau }
-import ./flea { throw_height }
+import ./flea { seconds_aloft, seconds_by_keys, throw_height }
 import ./game { Game }
 import ./gong { Gong }
 import ./mixtures { Mixture }
 import ./patterns { Pattern, halo_radius }
-import ./prizes { Prize }
+import ./prizes { Globe, Prize }
 import ./spot { Spot }
 
-pub type Advice = feed(Pattern) | damp(Pattern) | hold | get_louder | grab(Prize) | play_on
+pub type Advice =
+  | feed(Pattern)
+  | damp(Pattern)
+  | hold
+  | get_louder
+  | grab(prize: Prize, from: Spot)
+  | play_on
 
 pub fn advise(game: Game, prize: Prize) -> Advice {
   match game.stage(prize) {
     :in_glass(_) => advise_mixture(game.gong, game.show.globe(prize).mixture)
-    :bare if throw_height(game.gong, liveliest_spot(game.gong)) < prize.height => :get_louder
-    :bare => :grab(prize)
+    :bare => advise_grab(game.gong, game.show.globe(prize))
     :collected => :play_on
   }
 }
@@ -31,6 +36,27 @@ fn distance_from_band(gong: Gong, mixture: Mixture, pattern: Pattern) -> F64 {
   max(F64(band.low) - level, level - F64(band.high))
 }
 
+// With the distance at which she touches a prize, this allows for a player who's a moment late or
+// a little off the cross, and for a landing that damps the gong.
+const least_seconds_to_spare = 0.1
+
+fn advise_grab(gong: Gong, globe: Globe) -> Advice {
+  var advice = Advice.get_louder, most_to_spare = least_seconds_to_spare
+  for candidate in lively_candidates {
+    // Of the four spots that swing like this one, the nearest is in the prize's own quarter.
+    spot = Spot { x: candidate.x.copysign(globe.spot.x), y: candidate.y.copysign(globe.spot.y) }
+    throw = throw_height(gong, spot)
+    if throw < globe.prize.height { continue }
+    to_spare = seconds_aloft(throw, globe.prize.height) - seconds_by_keys(spot, globe.spot)
+    if to_spare > most_to_spare {
+      advice = :grab(globe.prize, spot)
+      most_to_spare = to_spare
+    }
+  }
+
+  advice
+}
+
 pub fn Advice.pattern(self) -> Pattern? {
   match self {
     :feed(pattern) | :damp(pattern) => pattern
@@ -42,7 +68,8 @@ pub fn Advice.pattern(self) -> Pattern? {
 pub fn Advice.marks(self, gong: Gong) -> List<Spot> {
   match self {
     :feed(pattern) | :damp(pattern) => purest_spots(pattern)
-    :get_louder | :grab(_) => [liveliest_spot(gong)]
+    :get_louder => [liveliest_spot(gong)]
+    :grab(_, from) => [from]
     :hold | :play_on => []
   }
 }
@@ -76,7 +103,7 @@ pub fn Advice.headline(self) -> Text {
     :damp(pattern) => "Hush {pattern.title}"
     :hold => "The glass is ringing!"
     :get_louder => "Louder!"
-    :grab(prize) => "Grab the {prize.title.lower_ascii()}"
+    :grab(prize, _) => "Grab the {prize.title.lower_ascii()}"
     :play_on => "Bravo!"
   }
 }
@@ -89,7 +116,7 @@ pub fn Advice.detail(self) -> Text {
       "Steer over a cross, and dive as the metal rises: {pattern.title}'s tag shows ▼."
     :hold => "Hold that mixture for a moment."
     :get_louder => "The gong can't throw her that high yet. Feed any pattern."
-    :grab(_) => "Bounce on the cross, then steer to the ring under the prize."
+    :grab(_, _) => "Bounce on the cross, then steer to the ring under the prize."
     :play_on => "The gong is yours. Play it for as long as you like."
   }
 }

@@ -44,12 +44,13 @@ test "the coach's words say which way to go" {
   expect advice.headline() == headline and advice.detail().ends_with("tag shows {arrow}.")
 }
 
-// Does what the coach says, using only what the page shows.
-fn obey(game: Game, prize: Prize) -> Controls {
-  advice = advise(game, prize)
+fn obey(game: Game, prize: Prize) -> Controls { follow(advise(game, prize), game, prize) }
+
+// Does what the advice says, using only what the page shows.
+fn follow(advice: Advice, game: Game, prize: Prize) -> Controls {
   flea = game.flea
   is_high_enough = flea.height > prize.height or (flea.climb > 0.0 and was_thrown_to(game, prize))
-  if advice == :grab(prize) and is_high_enough {
+  if advice is :grab(_, _) and is_high_enough {
     return Controls { steering: :toward(game.show.globe(prize).spot) }
   }
 
@@ -72,11 +73,16 @@ fn was_thrown_to(game: Game, prize: Prize) -> Bool {
 }
 
 // Returns the game once it's won, or after this many seconds.
-fn obeyed(number: ShowNumber, ticks_between_looks: Int, seconds_allowed: Int) -> Game {
+fn played_by(
+  player: fn(Game, Prize) -> Controls,
+  number: ShowNumber,
+  ticks_between_looks: Int,
+  seconds_allowed: Int,
+) -> Game {
   var game = Game(Show(number))
   for prize in Prize.all {
     while not game.has(prize) and game.seconds() < seconds_allowed {
-      controls = obey(game, prize)
+      controls = player(game, prize)
       for _ in 0..ticks_between_looks { game.step(controls) }
     }
   }
@@ -86,7 +92,7 @@ fn obeyed(number: ShowNumber, ticks_between_looks: Int, seconds_allowed: Int) ->
 
 test "a slow player who obeys the coach wins every prize" {
   set_time_limit(2m)
-  game = obeyed(each(1, 2, 42, 500, 999), each(15, 30, 45), 600)
+  game = played_by(obey, each(1, 2, 42, 500, 999), each(15, 30, 45), 600)
   expect game.is_won() and game.prize_count() == 7 and game.seconds() < 600
 }
 
@@ -94,7 +100,7 @@ test "every show can be won from silence" {
   set_time_limit(3m)
   hundreds = each(0..10)
   for number in max(100 * hundreds, 1)..100 * (hundreds + 1) {
-    expect obeyed(number, 30, 600).is_won()
+    expect played_by(obey, number, 30, 600).is_won()
   }
 }
 
@@ -124,8 +130,16 @@ test "diving at random doesn't build a roar" {
   expect game.stage(:crown) == :in_glass(0)
 }
 
+// The player of the recorded games, who goes for any freed prize from the liveliest spot.
+fn play_as_recorded(game: Game, prize: Prize) -> Controls {
+  if game.stage(prize) != :bare { return obey(game, prize) }
+  spot = liveliest_spot(game.gong)
+  is_too_quiet = throw_height(game.gong, spot) < prize.height
+  follow(if is_too_quiet { :get_louder } else { :grab(prize, spot) }, game, prize)
+}
+
 fn ending_of(number: ShowNumber) -> Text {
-  game = obeyed(number, 30, 600)
+  game = played_by(play_as_recorded, number, 30, 600)
   strengths = Pattern.all.map(pattern => game.gong.strength(pattern).to_fixed(6)).join(" ")
   "{game.seconds()} s, {game.landings} landings, height {game.flea.height.to_fixed(6)}, {strengths}"
 }

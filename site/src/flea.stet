@@ -107,6 +107,18 @@ pub fn throw_height(gong: Gong, spot: Spot) -> F64 {
   min(own_hop + throw_per_swing * gong.swing_at(spot), highest_throw)
 }
 
+// About how long she takes to rise to the top of a throw, and float back down to a height.
+pub fn seconds_aloft(throw: F64, down_to: F64) -> F64 {
+  (2.0 * throw / gravity).sqrt() + (throw - down_to) / float_speed
+}
+
+// Keys are the slowest way to steer, and only go straight or diagonally.
+pub fn seconds_by_keys(from: Spot, to: Spot) -> F64 {
+  (across, along) = ((to.x - from.x).abs(), (to.y - from.y).abs())
+  diagonal = min(across, along)
+  (diagonal.hypot(diagonal) + (across - along).abs()) / key_speed
+}
+
 pub fn Flea.bounce(edit self, edit gong: Gong) {
   // Landing on a pattern's line neither feeds nor damps it.
   claim every pattern: Pattern {

@@ -1,5 +1,5 @@
-import test_tabs { BrowserTab, css, open_blank_tab, wait }
-import ./page_helpers { all_seven, levels, place_of, start_game }
+import test_tabs { css, wait }
+import ./page_helpers { levels, place_of, start_game, start_on_phone }
 
 with test_tabs
 
@@ -72,16 +72,6 @@ test "letting go of the mouse button ends the dive, and so does a pause" {
   expect levels(tab) == [0, 0, 0, 0]
 }
 
-fn start_on_phone(width: Int, height: Int) -> BrowserTab {
-  tab = open_blank_tab()
-  tab.add_touch_screen()
-  tab.resize(width, height)
-  tab.visit("/")
-  tab.set_frame_rate(10)
-  tab.tap("Play")
-  tab
-}
-
 test "a finger on the gong only steers, and a second one on the button dives" {
   tab = start_on_phone(390, 740)
   tab.finger_down(css("#scene"), 773.0, 610.0)
@@ -127,70 +117,4 @@ test "a tap on Take back takes back the last dive, and neither steers nor dives"
 test "the help mentions Take back, for keys and for touch" {
   tab = if each(true, false) { start_game() } else { start_on_phone(375, 553) }
   expect tab.screen().contains("Take back undoes your last dive.")
-}
-
-test "the dive button is in view on a small phone, between the browser's own bars" {
-  button = start_on_phone(375, 553).bounding_box("Hold to dive")
-  expect button.y + button.height <= 553.0
-}
-
-test "the news that the browser can't save is clear of the dive button" {
-  tab = start_on_phone(375, 553)
-  tab.set_storage_full(true)
-  wait(1500ms)
-  expect not tab.bounding_box(css(".toast")).overlaps(tab.bounding_box("Hold to dive"))
-}
-
-// These have the sizes of phones and tablets, and both sides of each limit in the style sheets.
-const widths = [320, 360, 375, 390, 430, 568, 600, 601, 740, 768, 1024]
-const heights = [280, 360, 500, 501, 553, 600, 640, 700, 701, 740, 954, 1300]
-
-fn is_playable(tab: BrowserTab, height: Int) -> Bool {
-  (dive, take_back) = (tab.bounding_box("Hold to dive"), tab.bounding_box("Take back"))
-  boxes = tab.bounding_boxes(css("#scene, .meter")) + [dive, take_back]
-  boxes.all(box => box.y >= -0.5 and box.y + box.height <= F64(height) + 0.5)
-    and take_back.y == dive.y
-    and take_back.x >= dive.x + dive.width
-    and min(take_back.width, take_back.height) >= 44.0
-    and tab.bounding_box(css("#scene")).width >= 200.0
-    and not tab.overflows_horizontally(css("html, aside"))
-}
-
-fn sizes_that_fail(tab: BrowserTab, fits: fn(Int) -> Bool) -> List<(Int, Int)> {
-  var misfits = List<(Int, Int)>()
-  for width in widths {
-    for height in heights {
-      // No phone is this small both ways.
-      if max(width, height) < 500 { continue }
-      tab.resize(width, height)
-      if not fits(height) { misfits.push((width, height)) }
-    }
-  }
-
-  misfits
-}
-
-test "any touch screen shows the stage, the meters, the dive button and Take back without scrolling" {
-  set_time_limit(2m)
-  tab = start_on_phone(390, 740)
-  expect sizes_that_fail(tab, height => is_playable(tab, height)) == []
-}
-
-test "on any touch screen, the finale's buttons are on the stage and clear of Resume" {
-  set_time_limit(3m)
-  tab = start_on_phone(390, 740)
-  tab.store(:local, "game", "\{\"progress\":\{\"collected\":{all_seven}}}")
-
-  // Resume is where Play was, so a tap that came sooner would be dropped as half of a double tap.
-  wait(1s)
-  tab.tap("Resume")
-  tab.press("p")
-  misfits = sizes_that_fail(tab, _ => {
-    (resume, theater) = (tab.bounding_box("Resume"), tab.bounding_box(css(".theater")))
-    [tab.bounding_box("Play again"), tab.bounding_box("Next show")].all(button => {
-      not button.overlaps(resume) and 0.0 <= button.x <= theater.width - button.width
-    })
-  })
-
-  expect misfits == []
 }

@@ -1,5 +1,5 @@
 // Steps and questions that the page tests share.
-import test_tabs { BrowserTab, becomes_true, css, open_tab, wait }
+import test_tabs { BrowserTab, becomes_true, css, open_blank_tab, open_tab, wait }
 import ./camera { Point }
 
 // The prizes of a finished game, as they're saved.
@@ -9,6 +9,21 @@ pub fn start_game(address: Str = "/") -> BrowserTab {
   tab = open_tab(address)
   tab.set_frame_rate(10)
   tab.click("Play")
+  tab
+}
+
+pub fn open_window(width: Int, height: Int, has_touch: Bool, address: Str = "/") -> BrowserTab {
+  tab = open_blank_tab()
+  if has_touch { tab.add_touch_screen() }
+  tab.resize(width, height)
+  tab.visit(address)
+  tab.set_frame_rate(10)
+  tab
+}
+
+pub fn start_on_phone(width: Int, height: Int) -> BrowserTab {
+  tab = open_window(width, height, true)
+  tab.tap("Play")
   tab
 }
 

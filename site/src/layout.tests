@@ -1,8 +1,73 @@
 // What's in view, and what covers what, in windows of each size.
-import test_tabs { BrowserTab, css, wait }
-import ./page_helpers { all_seven, start_on_phone }
+import test_tabs { BoundingBox, BrowserTab, css, wait }
+import ./page_helpers { all_seven, levels, open_window, start_on_phone }
 
 with test_tabs
+
+fn window(width: Int, height: Int) -> BoundingBox {
+  BoundingBox { x: 0.0, y: 0.0, width: F64(width), height: F64(height) }
+}
+
+fn is_inside(box: BoundingBox, frame: BoundingBox) -> Bool {
+  frame.x - 0.5 <= box.x <= frame.x + frame.width - box.width + 0.5
+    and frame.y - 0.5 <= box.y <= frame.y + frame.height - box.height + 0.5
+}
+
+// Whether these are whole in the theater, which cuts off what overhangs it, and clear of each
+// other.
+fn are_clear(tab: BrowserTab, selector: Str, view_box: BoundingBox) -> Bool {
+  (theater, boxes) = (tab.bounding_box(css(".theater")), tab.bounding_boxes(css(selector)))
+  for i, box in boxes {
+    if not is_inside(box, theater) or boxes[..i].any(other => other.overlaps(box)) { return false }
+  }
+
+  is_inside(theater, view_box) and not tab.overflows_horizontally(css(selector))
+}
+
+fn shows_stage_and_words(tab: BrowserTab, view_box: BoundingBox) -> Bool {
+  stage = tab.bounding_box(css("#scene"))
+  stage.width >= 160.0
+    and is_inside(stage, view_box)
+    and are_clear(tab, "#advice > *, .stage button", view_box)
+}
+
+fn shows_controls(tab: BrowserTab, view_box: BoundingBox) -> Bool {
+  controls = css(".meter, #dive, #take-back")
+  boxes = tab.bounding_boxes(controls)
+  boxes.size == 6
+    and boxes.all(box => is_inside(box, view_box))
+    and not tab.overflows_horizontally(controls)
+}
+
+fn hold_dive_button(tab: BrowserTab) {
+  tab.finger_down("Hold to dive", 30.0, 20.0)
+  wait(350ms)
+  tab.finger_up()
+}
+
+test "a small, nearly square touch screen has a stage to play on" {
+  (width, height) = each((360, 330), (360, 360), (412, 380))
+  tab = open_window(width, height, true)
+  expect shows_stage_and_words(tab, window(width, height))
+  tab.tap("Play")
+  expect shows_stage_and_words(tab, window(width, height))
+  expect shows_controls(tab, window(width, height))
+  hold_dive_button(tab)
+  expect levels(tab) == [14, 0, 0, 0]
+}
+
+test "at 400% zoom the stage and Play are in view, and the panel scrolls to the rest" {
+  tab = open_window(320, 256, false)
+  expect shows_stage_and_words(tab, window(320, 256))
+  tab.click("Play")
+  expect not tab.overflows_horizontally(css("html, aside, .meter, button"))
+  for button in ["Go for the crown", "Sound", "Pause", "Shows"] {
+    tab.click(button)
+    expect is_inside(tab.bounding_box(button), window(320, 256))
+  }
+
+  expect tab.texts(css("#next")) == ["Next: Crown"] and tab.is_visible("Show number")
+}
 
 test "the dive button is in view on a small phone, between the browser's own bars" {
   button = start_on_phone(375, 553).bounding_box("Hold to dive")

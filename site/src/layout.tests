@@ -1,6 +1,6 @@
 // What's in view, and what covers what, in windows of each size.
 import test_tabs { BoundingBox, BrowserTab, css, wait }
-import ./page_helpers { all_seven, levels, open_window, start_on_phone }
+import ./page_helpers { advice, all_seven, levels, open_window, start_on_phone }
 
 with test_tabs
 
@@ -82,8 +82,40 @@ test "the news that the browser can't save is clear of the dive button" {
 }
 
 // These have the sizes of phones and tablets, and both sides of each limit in the style sheets.
-const widths = [320, 360, 375, 390, 430, 568, 600, 601, 740, 768, 1024]
-const heights = [280, 360, 500, 501, 553, 600, 640, 700, 701, 740, 954, 1300]
+const widths = [320, 360, 375, 390, 430, 480, 552, 553, 568, 600, 601, 740, 768, 1024]
+
+const heights = [
+  232, 256, 279, 280, 330, 360, 399, 400, 454, 500, 501, 519, 520, 553, 600, 640, 700, 701, 740,
+  954, 1300,
+]
+
+// Tries each size that's at least 320 by 256, or 568 by 232.
+fn windows_that_fail(tab: BrowserTab, fits: fn(BoundingBox) -> Bool) -> List<(Int, Int)> {
+  var misfits = List<(Int, Int)>()
+  for width in widths {
+    for height in heights {
+      if width < 568 and height < 256 { continue }
+      tab.resize(width, height)
+      if not fits(window(width, height)) { misfits.push((width, height)) }
+    }
+  }
+
+  misfits
+}
+
+test "any window shows the stage, with the welcome and Play whole and clear of each other" {
+  set_time_limit(4m)
+  tab = open_window(390, 740, each(true, false))
+  expect windows_that_fail(tab, view_box => shows_stage_and_words(tab, view_box)) == []
+}
+
+test "any touch screen shows the whole of the coach's longest advice" {
+  set_time_limit(4m)
+  tab = open_window(390, 740, true, address: "/?show=96")
+  tab.tap("Play")
+  expect advice(tab) == "Feed Seesaw"
+  expect windows_that_fail(tab, view_box => shows_stage_and_words(tab, view_box)) == []
+}
 
 fn is_playable(tab: BrowserTab, height: Int) -> Bool {
   (dive, take_back) = (tab.bounding_box("Hold to dive"), tab.bounding_box("Take back"))
@@ -101,7 +133,7 @@ fn sizes_that_fail(tab: BrowserTab, fits: fn(Int) -> Bool) -> List<(Int, Int)> {
   for width in widths {
     for height in heights {
       // No phone is this small both ways.
-      if max(width, height) < 500 { continue }
+      if max(width, height) < 500 or height < 280 { continue }
       tab.resize(width, height)
       if not fits(height) { misfits.push((width, height)) }
     }

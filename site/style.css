@@ -60,15 +60,15 @@ h1 { font-size: 1.75rem }
 
 .call-to-play:hover { background: #b01f41 }
 
-/* An upright screen has the panel under the stage. */
-@media (max-aspect-ratio: 1) {
+/* An upright screen has the panel under the stage, if it's tall enough for both. */
+@media (max-aspect-ratio: 1) and (min-height: 400px) {
   main { grid-template: auto minmax(0, 1fr) / minmax(0, 1fr) }
   .theater { grid-template-columns: min(100%, 64dvh); padding-top: 2rem }
   aside { border: 0 }
 }
 
 /* With a dive button, the stage only gets the height that the controls leave it. */
-@media (max-aspect-ratio: 1) and (any-pointer: coarse) {
+@media (max-aspect-ratio: 1) and (min-height: 400px) and (any-pointer: coarse) {
   .theater {
     grid-template-columns: min(100%, 64dvh, (100dvh - 2rem - var(--controls-height)) * 1000 / 860);
   }
@@ -85,4 +85,12 @@ h1 { font-size: 1.75rem }
   aside { gap: 0.7rem; padding: 0.6rem 1rem }
   aside > header { order: 1 }
   .call-to-play { padding: 0.45rem 1.8rem; font-size: 1.1rem }
+}
+
+/* In a window that's small both ways, a panel beside the stage leaves it half of the width. */
+@media (max-width: 552px) and (max-height: 519px) {
+  :root { --panel-width: 50%; --controls-height: 10.75rem }
+  aside { gap: 0.4rem; padding: 0.3rem 0.4rem }
+  h1 { font-size: 1rem }
+  .toolbar { grid-template-columns: repeat(auto-fit, minmax(7rem, 1fr)) }
 }

@@ -27,3 +27,21 @@ svg { grid-area: diagram; align-self: center; width: 100%; fill: none; stroke: c
   h2 { font-size: 1rem }
   .meter { grid-template-columns: 2rem auto 1fr auto; row-gap: 0.15rem }
 }
+
+/* A small window's meters are narrow enough for half of it, so under the stage they go in pairs. */
+@media (max-width: 552px) and (max-height: 519px) {
+  section { gap: 0.3rem 0.8rem; font-size: 0.8rem; line-height: 1.1 }
+  h2 { font-size: 0.8rem }
+  .meter {
+    grid-template: "diagram title level" "diagram need need" 0.8rem "track track track" / 1.4rem 1fr auto;
+    gap: 0.1rem 0.3rem;
+  }
+  .need { font-size: 0.7rem }
+  .track { height: 0.4rem }
+  .band { inset-block: -2px }
+
+  @media (max-aspect-ratio: 1) and (min-height: 400px) {
+    section { grid-template-columns: 1fr 1fr }
+    .heading { grid-column: 1 / -1 }
+  }
+}

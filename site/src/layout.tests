@@ -69,6 +69,17 @@ test "at 400% zoom the stage and Play are in view, and the panel scrolls to the 
   expect tab.texts(css("#next")) == ["Next: Crown"] and tab.is_visible("Show number")
 }
 
+test "a short sideways phone shows the dive button and Take back, and they work" {
+  (width, height) = each((568, 232), (568, 260), (667, 265))
+  tab = start_on_phone(width, height)
+  expect shows_stage_and_words(tab, window(width, height))
+  expect shows_controls(tab, window(width, height))
+  hold_dive_button(tab)
+  expect levels(tab) == [14, 0, 0, 0]
+  tab.tap("Take back")
+  expect levels(tab) == [0, 0, 0, 0]
+}
+
 test "the dive button is in view on a small phone, between the browser's own bars" {
   button = start_on_phone(375, 553).bounding_box("Hold to dive")
   expect button.y + button.height <= 553.0

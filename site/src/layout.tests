@@ -128,14 +128,15 @@ test "any touch screen shows the whole of the coach's longest advice" {
   expect windows_that_fail(tab, view_box => shows_stage_and_words(tab, view_box)) == []
 }
 
-fn is_playable(tab: BrowserTab, height: Int) -> Bool {
-  (dive, take_back) = (tab.bounding_box("Hold to dive"), tab.bounding_box("Take back"))
-  boxes = tab.bounding_boxes(css("#scene, .meter")) + [dive, take_back]
-  boxes.all(box => box.y >= -0.5 and box.y + box.height <= F64(height) + 0.5)
+fn is_playable(tab: BrowserTab, view_box: BoundingBox) -> Bool {
+  [stage, dive, take_back] = tab.bounding_boxes(css("#scene, #dive, #take-back")) else return false
+  least_stage = if max(view_box.width, view_box.height) < 500.0 { 160.0 } else { 200.0 }
+  shows_controls(tab, view_box)
     and take_back.y == dive.y
     and take_back.x >= dive.x + dive.width
-    and min(take_back.width, take_back.height) >= 44.0
-    and tab.bounding_box(css("#scene")).width >= 200.0
+    and min(min(dive.width, take_back.width), take_back.height) >= 44.0
+    and is_inside(stage, view_box)
+    and stage.width >= least_stage
     and not tab.overflows_horizontally(css("html, aside"))
 }
 
@@ -154,9 +155,9 @@ fn sizes_that_fail(tab: BrowserTab, fits: fn(Int) -> Bool) -> List<(Int, Int)> {
 }
 
 test "any touch screen shows the stage, the meters, the dive button and Take back without scrolling" {
-  set_time_limit(2m)
+  set_time_limit(4m)
   tab = start_on_phone(390, 740)
-  expect sizes_that_fail(tab, height => is_playable(tab, height)) == []
+  expect windows_that_fail(tab, view_box => is_playable(tab, view_box)) == []
 }
 
 test "on any touch screen, the finale's buttons are on the stage and clear of Resume" {

@@ -90,7 +90,11 @@ h1 { font-size: 1.75rem }
 /* In a window that's small both ways, a panel beside the stage leaves it half of the width. */
 @media (max-width: 552px) and (max-height: 519px) {
   :root { --panel-width: 50%; --controls-height: 10.75rem }
-  aside { gap: 0.4rem; padding: 0.3rem 0.4rem }
   h1 { font-size: 1rem }
   .toolbar { grid-template-columns: repeat(auto-fit, minmax(7rem, 1fr)) }
+}
+
+/* There, and on the shortest sideways phones, the controls need all of the panel. */
+@media (max-width: 552px) and (max-height: 519px), (max-height: 279px) {
+  aside { gap: 0.4rem; padding: 0.3rem 0.4rem }
 }

@@ -23,7 +23,7 @@ button { user-select: none; -webkit-user-select: none }
   #take-back { flex-direction: column; gap: 0.2rem; height: auto; border-radius: 1.2rem }
 }
 
-@media (max-width: 552px) and (max-height: 519px) {
+@media (max-width: 552px) and (max-height: 519px), (max-height: 279px) {
   div { gap: 0.3rem }
   #dive { height: 2.9rem; padding: 0; font-size: 0.95rem; line-height: 1.1; white-space: normal }
   #take-back { padding-block: 0; padding-inline: 0.3rem; font-size: 0.7rem }

@@ -28,6 +28,10 @@ svg { grid-area: diagram; align-self: center; width: 100%; fill: none; stroke: c
   .meter { grid-template-columns: 2rem auto 1fr auto; row-gap: 0.15rem }
 }
 
+@media (max-height: 279px) {
+  section { gap: 0.3rem; line-height: 1.2 }
+}
+
 /* A small window's meters are narrow enough for half of it, so under the stage they go in pairs. */
 @media (max-width: 552px) and (max-height: 519px) {
   section { gap: 0.3rem 0.8rem; font-size: 0.8rem; line-height: 1.1 }

@@ -160,6 +160,32 @@ test "any touch screen shows the stage, the meters, the dive button and Take bac
   expect windows_that_fail(tab, view_box => is_playable(tab, view_box)) == []
 }
 
+// Playing for seven prizes would take too long, so another tab's save has them.
+fn win_and_pause(tab: BrowserTab) {
+  tab.click("Play")
+  tab.store(:local, "game", "\{\"progress\":\{\"collected\":{all_seven},\"seconds\":754}}")
+
+  // Resume is where Play was, so a tap that came sooner would be dropped as half of a double tap.
+  wait(1s)
+  tab.click("Resume")
+  wait(2s)
+  tab.press("p")
+  expect tab.count(css(".theater button")) == 3
+}
+
+test "on a small touch screen, a tap beside the middle of Resume rings on with the game won" {
+  set_time_limit(2m)
+  (width, height) = each((320, 454), (320, 480), (412, 420), (360, 330), (320, 256))
+  tab = open_window(width, height, true)
+  win_and_pause(tab)
+  expect are_clear(tab, ".theater button", window(width, height))
+
+  resume = tab.bounding_box("Resume")
+  tab.finger_down("Resume", resume.width / 2.0 - 20.0, resume.height / 2.0)
+  tab.finger_up()
+  expect advice(tab) == "Bravo!" and tab.texts(css("#count")) == ["7 of 7 prizes"]
+}
+
 test "on any touch screen, the finale's buttons are on the stage and clear of Resume" {
   set_time_limit(3m)
   tab = start_on_phone(390, 740)

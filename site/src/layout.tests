@@ -140,20 +140,6 @@ fn is_playable(tab: BrowserTab, view_box: BoundingBox) -> Bool {
     and not tab.overflows_horizontally(css("html, aside"))
 }
 
-fn sizes_that_fail(tab: BrowserTab, fits: fn(Int) -> Bool) -> List<(Int, Int)> {
-  var misfits = List<(Int, Int)>()
-  for width in widths {
-    for height in heights {
-      // No phone is this small both ways.
-      if max(width, height) < 500 or height < 280 { continue }
-      tab.resize(width, height)
-      if not fits(height) { misfits.push((width, height)) }
-    }
-  }
-
-  misfits
-}
-
 test "any touch screen shows the stage, the meters, the dive button and Take back without scrolling" {
   set_time_limit(4m)
   tab = start_on_phone(390, 740)
@@ -186,21 +172,10 @@ test "on a small touch screen, a tap beside the middle of Resume rings on with t
   expect advice(tab) == "Bravo!" and tab.texts(css("#count")) == ["7 of 7 prizes"]
 }
 
-test "on any touch screen, the finale's buttons are on the stage and clear of Resume" {
-  set_time_limit(3m)
-  tab = start_on_phone(390, 740)
-  tab.store(:local, "game", "\{\"progress\":\{\"collected\":{all_seven}}}")
-
-  // Resume is where Play was, so a tap that came sooner would be dropped as half of a double tap.
-  wait(1s)
-  tab.tap("Resume")
-  tab.press("p")
-  misfits = sizes_that_fail(tab, _ => {
-    (resume, theater) = (tab.bounding_box("Resume"), tab.bounding_box(css(".theater")))
-    [tab.bounding_box("Play again"), tab.bounding_box("Next show")].all(button => {
-      not button.overlaps(resume) and 0.0 <= button.x <= theater.width - button.width
-    })
-  })
-
-  expect misfits == []
+test "in any window, the finale's words and buttons are whole, and clear of the banner and Resume" {
+  set_time_limit(4m)
+  tab = open_window(390, 740, each(true, false))
+  win_and_pause(tab)
+  parts = "#advice > *, #finale p, .theater button"
+  expect windows_that_fail(tab, view_box => are_clear(tab, parts, view_box)) == []
 }

@@ -21,6 +21,21 @@ p { margin: 0; color: #fff3e0; font: clamp(0.95rem, 3vmin, 1.6rem) var(--font-he
 
 .bob { animation: bob 0.7s ease-in-out infinite alternate }
 
+/* Over the smallest stages, the buttons stay in one row, and it begins under a smaller banner. */
+@media (max-width: 552px) and (max-height: 519px), (max-height: 279px) {
+  section { top: 4rem; gap: 0.2rem; padding-inline: 0.2rem }
+  p { font-size: 0.8rem; line-height: 1.15; text-align: center; text-wrap: balance }
+  .choices { flex-wrap: nowrap }
+  .choices button {
+    flex: 0 1 auto;
+    min-height: 2.75rem;
+    padding: 0 1.6vw;
+    font-size: 0.85rem;
+    line-height: 1.1;
+    white-space: normal;
+  }
+}
+
 @keyframes appear {
   from { visibility: hidden; opacity: 0 }
 }

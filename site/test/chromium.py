@@ -75,6 +75,15 @@ class Chromium:
         self.process.wait()
 
 
+def run_case(chromium, index):
+    """Makes each DevTools call that the case asks for, and returns its faults."""
+    report = chromium.evaluate(f"startCase({index})")
+    while "faults" not in report:
+        answer = chromium.call(report["method"], **report["params"])
+        report = chromium.evaluate(f"resumeCase({json.dumps(answer)})")
+    return report["faults"]
+
+
 def run_cases(chromium, address, files):
     """Gives each case a fresh page, and returns whether they all passed."""
     source = "\n".join((HERE / name).read_text() for name in ["helpers.js", *files])
@@ -83,7 +92,7 @@ def run_cases(chromium, address, files):
     passed = True
     for index, (title, size) in enumerate(chromium.evaluate("cases.map(it => [it.title, it.size])")):
         chromium.visit(address, *size)
-        faults = chromium.evaluate(f"runCase({index})")
+        faults = run_case(chromium, index)
         print("\n    ".join([f"{'FAILED' if faults else 'passed'}: {title}"] + faults), flush=True)
         passed = passed and not faults
     return passed

@@ -17,6 +17,24 @@ async function runCase(index) {
   return [...worstMisses].map(([what, miss]) => `${what}: ${miss.toFixed(1)} out`).concat(thrown)
 }
 
+// A case reports to chromium.py when it needs a DevTools call, and when it's over.
+let sendReport, giveAnswer
+
+function startCase(index) {
+  runCase(index).catch(error => [`${error}`]).then(faults => sendReport({ faults }))
+  return new Promise(resolve => { sendReport = resolve })
+}
+
+function askChromium(method, params = {}) {
+  sendReport({ method, params })
+  return new Promise(resolve => { giveAnswer = resolve })
+}
+
+function resumeCase(answer) {
+  giveAnswer(answer)
+  return new Promise(resolve => { sendReport = resolve })
+}
+
 function expectWithin(allowed, miss, what) {
   if (miss <= allowed) return
   worstMisses.set(what, Math.max(miss, worstMisses.get(what) ?? 0))

@@ -77,3 +77,41 @@ for (const theme of ["dark", "light"]) {
     expect(`${seen}` == "cherry,key,feather,gem,moon,crown", `the globes are those six, and not [${seen}]`)
   })
 }
+
+for (const theme of ["dark", "light"]) {
+  for (const [width, height] of [[1280, 800], [320, 454], [320, 256]]) {
+    test(`every bar, box and globe is seen in a ${theme} theme, at ${width} by ${height}`, async () => {
+      await forceColors(theme)
+
+      // The crown's glass outlasts all of these sounds, so its boxes stay.
+      find("[aria-label='Go for the crown']").click()
+      for (const [fed, level] of [["halo", 0], ["seesaw", 60], ["star", 90], ["clover", 30], ["halo", 20]]) {
+        await feed(fed, level)
+        await skip(1)
+        const isPlain = await seeScreen()
+        for (const pattern of patterns) {
+          expectBar(isPlain, pattern)
+          expectBox(isPlain, pattern)
+        }
+
+        const inGlass = findAll(".prize:has(.glass)").map(it => it.dataset.prize), seen = globesSeen(isPlain)
+        expect(`${seen}` == `${inGlass}`, `the globes are [${inGlass}], and not [${seen}]`)
+      }
+
+      expect(findAll(".glass").length < 7, "a prize was freed")
+    }, [width, height])
+  }
+
+  test(`in a ${theme} theme, each bar on the shelf stands out from its button`, async () => {
+    await forceColors(theme)
+    const isPlain = await seeScreen()
+    const bars = findAll(".least").map(it => it.getBoundingClientRect()).filter(bar => bar.height > 0)
+    expect(bars.length == 14, "show 1 has 14 bars")
+    for (const bar of bars) {
+      // The chosen prize's button has a color of its own, which shows above its bars.
+      const isButtonPlain = isPlain(bar.left, bar.bottom - 25)
+      const row = range(bar.left - 1, bar.right + 1).map(x => isPlain(x, bar.top + bar.height / 2))
+      expect(row.some(it => it != isButtonPlain), `the bar at ${bar.left.toFixed()} is seen`)
+    }
+  })
+}

@@ -49,3 +49,9 @@ svg { grid-area: diagram; align-self: center; width: 100%; fill: none; stroke: c
     .heading { grid-column: 1 / -1 }
   }
 }
+
+/* A contrast theme paints over every background that isn't one of its own colors. */
+@media (forced-colors: active) {
+  .track { border-bottom: 1px dotted }
+  .fill { background: CanvasText }
+}

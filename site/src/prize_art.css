@@ -35,3 +35,12 @@
 @media (prefers-reduced-motion: reduce) {
   .ringing, .aura { animation: none }
 }
+
+/* A contrast theme takes away the dark curtain, so the glass and the prizes are outlined. An aura
+   would look like a globe. */
+@media (forced-colors: active) {
+  .prize { opacity: 1; stroke: CanvasText; stroke-width: 1.5 }
+  .glass, .goal .glass { stroke: CanvasText; stroke-width: 2; vector-effect: non-scaling-stroke }
+  .goal .glass { stroke-width: 4 }
+  .aura { display: none }
+}

@@ -20,3 +20,7 @@ button:disabled { border: 1.5px solid transparent; background: #ffd58338; opacit
   p { flex-wrap: wrap; column-gap: 0.5rem; font-size: 0.8rem }
   .shelf { grid-template-columns: repeat(auto-fit, minmax(2.1rem, 1fr)) }
 }
+
+@media (forced-colors: active) {
+  .least { stroke: currentColor; vector-effect: non-scaling-stroke }
+}

@@ -15,7 +15,7 @@ The tags by her shadow say what a dive would do right now, and the words at the 
 
 Shows opens another of the 999 shows. The address names the one that's on, as in `?show=42`, so copy it to send that show to a friend.
 
-It's written in Stet, whose pages are experimental. It has only been tried in Chromium.
+It's written in Stet, whose pages are experimental. It has only been tried in Chromium. It needs a window that's at least 320 by 256, or at least 568 by 232.
 
     stet run --watch                  # serves it at http://127.0.0.1:8080, with Node 22.15 or later
     stet prove --thorough
@@ -47,12 +47,15 @@ The number seeds Stet's `random` generator, which gives the same numbers everywh
 - Taking back never lowers the clock.
 - A game in which nothing is taken back plays just as it would without Take back.
 - When the coach says "Grab", bouncing on its cross and steering for the ring reaches the prize before her next landing, by keys as well as by mouse or finger.
+- In every window within that limit of 320 by 256 or 568 by 232, the gong can be played, and no button is covered by another.
 
 ## Other rules that a player would notice
 - A landing is on a line if it's within 2% of the gong's radius of it.
 - Her shadow, the crosses, a prize's ring and a landing's flash are flat. Each rises and sinks with the metal under its middle.
 - The tags never cover her shadow, and are wholly in view. They hold still under the lowest that it can sink, or go beside it where there's no room, as at the front edge on a phone.
-- A touch screen shows the stage, the meters, the dive button and Take back without scrolling. If it's short, the stage shrinks.
+- A touch screen shows the stage, the meters, the dive button and Take back without scrolling. If it's short, the stage shrinks, but it's always at least 160 pixels wide. The panel scrolls to the rest.
+- A window that's 552 by 519 or less has smaller words and narrower meters. They're in pairs under the stage if it's upright and at least 400 high, and otherwise beside the stage, which keeps half of the width.
+- In high contrast, the meters' bars and the glass take the theme's text color, and the prizes are outlined. The chosen prize's glass is thicker, and a freed prize has no aura.
 - A pattern's level stops at 100, and halves in 35 seconds if it's left alone.
 - A dive on metal that's only rising slowly can turn it round and leave the pattern louder, as when it's faint or at the end of its swing. The tag shows that.
 - A roar is turned down as a whole, so that it doesn't clip. Its notes are about three quarters of what their meters say, and the mixture stays right.
@@ -70,10 +73,14 @@ The number seeds Stet's `random` generator, which gives the same numbers everywh
 - On the gong, only the main mouse button dives, and only if it's the first one down. The dive is held until every button is up.
 - She's thrown by how widely the metal vibrates where she lands, up to a limit, and can't leave the gong.
 - Leaving the window pauses the game, and lets go of any keys. A pause freezes the metal and silences it.
+- B and P need a keyboard layout with Latin letters. The buttons work with any.
+- Pause and the shelf ignore a second finger, such as a tap while a thumb is on the gong.
+- If a tooltip is open, Escape closes it, and only the next press pauses.
 - If a phone has suspended the sound, any way back into play wakes it, including starting over.
 - The game runs at the same speed at 10 frames a second or more. A longer frame moves it on by only 0.1 seconds.
 - Each show's collected prizes, clock and best time outlast a reload, and so does the sound switch. A reload silences the gong, and puts freed prizes back in their glass.
 - Tabs on the same show share its game. When one of them saves, the others pause and take up its game, as they would after a reload. Tabs on different shows leave each other alone.
+- After another tab has played the same show, the pause still says that the gong will ring on, though it's silent.
 - The clock stops at the last prize, and the next visit to that show starts a new game. Start over, Play again and winning affect only the show that's on.
 - Shows pauses the game, and takes a typed number or a pick from the shows that have been begun or won. Anything but a whole number from 1 to 999 is refused with a message. The finale's Next show leads from 999 to 1.
 - Changing show doesn't ask first, and opens it as a reload would: silent, and waiting for Play. Picking the show that's on changes nothing.
@@ -134,11 +141,14 @@ No proof says what's drawn, so what the stage, the meters, the shelf and the clo
 **When the coach says "Grab", doing as it says reaches the prize.**
 - Only tested: a simulated player takes the prize from the cross in one bounce, by keys and by pointer, though a quarter of a second late and 3% off the cross. That's tried for every prize of every show as its mixture fades, and for random sounds. The coach doesn't say "Louder!" when a bounce would easily do. One grab by keys is played on the page.
 
+**In every window within the limit, the gong can be played, and no button is covered by another.**
+- Only tested, in about 290 sizes that include both sides of each limit in the style sheets: the stage is at least 160 pixels wide, and the banner, Play, Resume and the finale's time and buttons are whole and clear of each other. On a touch screen, the meters, the dive button and Take back are in view. That's with the test machine's fonts, at their usual size.
+
 **She can't leave the gong, and the clock stops at the last prize.**
 - Proved: she's always within 95% of the gong's center, even after taking back, as long as she's steered by numbers under a million. The clock counts every tick until the last prize, and none after it.
 - Only tested: the steering that keys and pointers give, which is by numbers up to 1, and that there are 120 ticks in a second at slow and fast frame rates.
 
-The rest is only tested: the flea's flight, pausing, the coach's other advice, the address, choosing a show, the tags' forecast, that they're clear of her shadow and in view, the controls and the layout on phones and tablets. The layout is tested from 320 by 500 upright and 568 by 280 sideways, and REVIEWS.md says what goes wrong on smaller screens. Checked at run time: that the gong never rings backward in time, and the indexes and ranges that the compiler couldn't prove.
+The rest is only tested: the flea's flight, pausing, the coach's other advice, the address, choosing a show, the tags' forecast, that they're clear of her shadow and in view, the controls, and what's seen in high contrast. Checked at run time: that the gong never rings backward in time, and the indexes and ranges that the compiler couldn't prove.
 
 The proofs about what the page gives the speaker and where it saves assume Stet's experimental model of a page. The others are about plain functions.
 
@@ -157,6 +167,7 @@ The scripts in site/test drive Chromium themselves, to check what a page test ca
 
 | | |
 |-|-|
+| contrast.py | Forces a dark theme's colors and a light one's, and reads the bars, the boxes and the glass from the screen's pixels. |
 | frames.py | Reads each frame as it's shown. A page test finishes every CSS transition first, so it can't see a drawing that lags. |
 | listen.py | Renders the game's own Web Audio graph offline, and measures its notes. No real loudspeaker or phone is involved, so a phone's suspending of the sound is imitated. |
 | timing.py | Gives frames exact lengths, and sends the events for leaving the window and hiding the page one at a time. |

@@ -60,8 +60,8 @@ The number seeds Stet's `random` generator, which gives the same numbers everywh
 - A dive on metal that's only rising slowly can turn it round and leave the pattern louder, as when it's faint or at the end of its swing. The tag shows that.
 - A roar is turned down as a whole, so that it doesn't clip. Its notes are about three quarters of what their meters say, and the mixture stays right.
 - A mixture needs every pattern in its band for 0.75 seconds. It goes by the rounded numbers on the meters. The coach says to feed a pattern that's under its band, and to hush one that's over.
-- The coach says "Grab" only if a bounce would throw her as high as the prize, with time to get there by keys, however she's being steered. Otherwise it says "Louder!". It tries the center and seven spots near the rim on the prize's side, and marks the one that leaves the most time.
-- That advice is for the gong as it is now, and for a plain bounce. If the gong fades or a dive damps it, the cross may move, or "Grab" turn to "Louder!".
+- The coach says "Grab" only if a bounce would throw her as high as the prize, with time to get there by keys, however she's being steered. Otherwise it says "Louder!". It tries the center and seven spots near the rim on the prize's side, and marks the liveliest one that will do.
+- That advice is for the gong as it is now, and for a plain bounce. If a landing changes the mixture, or it fades until that spot won't do, the cross may move, or "Grab" turn to "Louder!".
 - The shelf pictures each mixture that's still in glass, and gives it in words to a tooltip and a screen reader. A freed prize is marked as free instead.
 - Any globe shatters for its mixture, whichever prize is chosen. She passes through unbroken glass and takes nothing.
 - A dive goes straight down, and hits harder the longer it is, up to a limit. If it's let go early, she lands lightly. If the key stays down, she dives again from the top of the next bounce.

@@ -36,25 +36,26 @@ fn distance_from_band(gong: Gong, mixture: Mixture, pattern: Pattern) -> F64 {
   max(F64(band.low) - level, level - F64(band.high))
 }
 
+fn advise_grab(gong: Gong, globe: Globe) -> Advice {
+  // Of the four spots that swing alike, the nearest is in the prize's own quarter.
+  ring = globe.spot
+  spots = lively_candidates
+    .map(spot => Spot { x: spot.x.copysign(ring.x), y: spot.y.copysign(ring.y) })
+    .filter(spot => can_reach(globe, spot, throw_height(gong, spot)))
+
+  // Fading doesn't change which is liveliest, so the cross holds still. The nearer wins a tie.
+  cross = spots.max_by(spot => gong.swing_at(spot) - 1e-12 * spot.distance_to(ring))
+  if cross is some(spot) { :grab(globe.prize, spot) } else { :get_louder }
+}
+
 // With the distance at which she touches a prize, this allows for a player who's a moment late or
 // a little off the cross, and for a landing that damps the gong.
-const least_seconds_to_spare = 0.1
+const seconds_to_spare = 0.1
 
-fn advise_grab(gong: Gong, globe: Globe) -> Advice {
-  var advice = Advice.get_louder, most_to_spare = least_seconds_to_spare
-  for candidate in lively_candidates {
-    // Of the four spots that swing like this one, the nearest is in the prize's own quarter.
-    spot = Spot { x: candidate.x.copysign(globe.spot.x), y: candidate.y.copysign(globe.spot.y) }
-    throw = throw_height(gong, spot)
-    if throw < globe.prize.height { continue }
-    to_spare = seconds_aloft(throw, globe.prize.height) - seconds_by_keys(spot, globe.spot)
-    if to_spare > most_to_spare {
-      advice = :grab(globe.prize, spot)
-      most_to_spare = to_spare
-    }
-  }
-
-  advice
+fn can_reach(globe: Globe, from: Spot, throw: F64) -> Bool {
+  height = globe.prize.height
+  throw >= height
+    and seconds_aloft(throw, height) >= seconds_by_keys(from, globe.spot) + seconds_to_spare
 }
 
 pub fn Advice.pattern(self) -> Pattern? {

@@ -101,6 +101,11 @@ test "in every show, Grab works as each prize's own mixture fades" {
   }
 }
 
+fn is_easy_from(spot: Spot, show: Show, gong: Gong, prize: Prize) -> Bool {
+  throw_height(gong, spot) >= prize.height + 0.05
+    and Player { ticks_late: ticks_per_second }.takes_from(spot, show, gong, prize)
+}
+
 test "the coach doesn't say Louder when a bounce would easily do" (
   number: ShowNumber,
   start: AnyGong,
@@ -108,10 +113,24 @@ test "the coach doesn't say Louder when a bounce would easily do" (
 ) {
   (show, gong, spot) = (Show(number), start.gong(), at.spot() * 0.88)
   for prize in Prize.all {
-    is_easy = throw_height(gong, spot) >= prize.height + 0.05
-      and Player { ticks_late: ticks_per_second }.takes_from(spot, show, gong, prize)
-    if is_easy {
+    if is_easy_from(spot, show, gong, prize) {
       expect advise(with_prizes_free(show, gong), prize) != :get_louder
+    }
+  }
+}
+
+// A cross that moved while she was on her way to it would cost her a bounce.
+test "fading doesn't move a cross that would still easily do" (number: ShowNumber, start: AnyGong) {
+  // On their own, Halo and Star make two of the spots equally lively.
+  (show, gong) = (Show(number), each(start.gong(), gong_at([80, 0, 0, 80])))
+  for prize in Prize.all {
+    advice = advise(with_prizes_free(show, gong), prize)
+    :grab(_, cross) = advice else continue
+    var faded = copy gong
+    for _ in 0..10 {
+      faded.ring(1.0)
+      if not is_easy_from(cross, show, faded, prize) { break }
+      expect advise(with_prizes_free(show, faded), prize) == advice
     }
   }
 }

@@ -1,6 +1,8 @@
-import test_tabs { BrowserTab, becomes_true, css, wait }
+import test_tabs { becomes_true, css, wait }
 import ./camera { Point }
-import ./page_helpers { advice, dive, levels, place_of, shatter_glass, start_game }
+import ./page_helpers {
+  advice, dive, is_rising, levels, place_of, promise, shatter_glass, start_game,
+}
 
 with test_tabs
 
@@ -14,18 +16,18 @@ test "the first advice is to feed Halo, at a cross on the center" {
 }
 
 test "a dive does what its tag said" {
-  (arrow, sign) = each(("▲", 1), ("▼", -1))
+  sign = each(1, -1)
   tab = start_game()
   dive(tab)
   wait(300ms)
-  expect becomes_true(5s, () => tab.has_text(css(".change"), arrow))
-  promised = tab.texts(css(".change"))[0].replace(arrow, "").to_int() else panic("not a number")
+  expect becomes_true(5s, () => sign * promise(tab) > 0)
+  promised = promise(tab)
   before = levels(tab)[0]
   dive(tab)
-  expect tab.texts(css(".outcome")) == [if sign > 0 { "+{promised}" } else { "−{promised}" }]
+  expect tab.texts(css(".outcome")) == [if sign > 0 { "+{promised}" } else { "−{-promised}" }]
 
   // The level may also have faded by one in the meantime.
-  expect before + sign * promised - levels(tab)[0] is 0..=1
+  expect before + promised - levels(tab)[0] is 0..=1
 }
 
 test "on Halo's ring its tag says still, and a dive there leaves it silent" {
@@ -99,5 +101,3 @@ test "in show 96, a bounce on the cross and the arrows take her to the sugar cub
     expect not (was_falling and is_rising(tab))
   }
 }
-
-fn is_rising(tab: BrowserTab) -> Bool { tab.attribute(css("#flea"), "data-pose") == "leaping" }

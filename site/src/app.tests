@@ -1,5 +1,5 @@
 import test_tabs { css, open_tab, wait }
-import ./page_helpers { advice, dive, levels, place_of, start_game }
+import ./page_helpers { advice, confirm_start_over, dive, levels, place_of, start_game }
 
 with test_tabs
 
@@ -92,8 +92,7 @@ test "starting over asks first" {
   tab.click("Cancel")
   expect levels(tab) == [14, 0, 0, 0] and tab.is_visible("Resume")
 
-  tab.click("Start over")
-  tab.click("Yes, start over")
+  confirm_start_over(tab)
   expect levels(tab) == [0, 0, 0, 0] and tab.texts(css("#next")) == ["Next: Sugar cube"]
   dive(tab)
   expect levels(tab)[0] > 5

@@ -1,6 +1,6 @@
 import random
 import ./flea { Controls, ticks_per_second }
-import ./helpers { gong_at, in_show_1 }
+import ./helpers { gong_at, in_show_1, shows_in_batch }
 import ./mixtures { hushed, loud, middle }
 import ./shows { Show, ShowNumber }
 
@@ -98,10 +98,7 @@ test "a slow player who obeys the coach wins every prize" {
 
 test "every show can be won from silence" {
   set_time_limit(3m)
-  hundreds = each(0..10)
-  for number in max(100 * hundreds, 1)..100 * (hundreds + 1) {
-    expect played_by(obey, number, 30, 600).is_won()
-  }
+  for number in shows_in_batch(each(0..10)) { expect played_by(obey, number, 30, 600).is_won() }
 }
 
 test "when a freed prize is out of reach, the coach asks for more sound, and any will do" {

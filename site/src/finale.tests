@@ -1,18 +1,16 @@
-import test_tabs { BrowserTab, css, open_blank_tab, wait }
-import ./page_helpers { advice, all_seven, dive, levels, place_of, standing }
+import test_tabs { BrowserTab, css, wait }
+import ./page_helpers {
+  advice, dive, levels, listed_shows, open_with_storage, place_of, standing, won_save,
+}
 
 with test_tabs
 
 const show_1 = `{"progress":{"collected":["sugar","key"],"seconds":58},"best_seconds":300}`
 
-// Playing for seven prizes would take too long, so the save has them, at 4:10.
+// It's won in 4:10, and its best time was 4:30.
 fn win_show_999() -> BrowserTab {
-  tab = open_blank_tab()
-  tab.store(:local, "game", show_1)
-  progress = "\{\"collected\":{all_seven},\"seconds\":250}"
-  tab.store(:local, "game/999", "\{\"progress\":{progress},\"best_seconds\":270}")
-  tab.visit("/?show=999")
-  tab.set_frame_rate(10)
+  show_999 = won_save(250, best_seconds: 270)
+  tab = open_with_storage([("game", show_1), ("game/999", show_999)], address: "/?show=999")
   tab.click("Play")
   wait(2s)
   tab
@@ -29,7 +27,7 @@ test "a win sets only that show's best, and Next show leads from 999 to 1, as it
   expect tab.stored(:local, "game") == show_1
 
   tab.click("Shows")
-  expect tab.texts(css("tbody tr:has(button)")) == ["Show 1 2 of 7 5:00", "Show 999 0 of 7 4:10"]
+  expect listed_shows(tab) == ["Show 1 2 of 7 5:00", "Show 999 0 of 7 4:10"]
 }
 
 test "Play again starts the same show, with no prizes and the same deal" {

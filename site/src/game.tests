@@ -1,4 +1,4 @@
-import ./helpers { AnyGong, AnySpot, gong_at, in_show_1 }
+import ./helpers { AnyGong, AnySpot, gong_at, in_show_1, levels_of }
 
 // A stretch of play with the controls held one way.
 data Stretch { target: AnySpot, holds_dive: Bool, ticks: u8 }
@@ -98,8 +98,6 @@ fn drift(edit game: Game, ticks: Int, toward: Spot = Spot {}) {
   for _ in 0..ticks { game.step(Controls { steering: :toward(toward) }) }
 }
 
-fn levels(game: Game) -> List<Int> { Pattern.all.map(pattern => game.gong.level(pattern)) }
-
 type Turn = play(Stretch) | take_back
 
 // The model keeps the whole game, and knows a dive by what it does.
@@ -138,9 +136,9 @@ test "a dive that hushed Halo is taken back ten seconds later, and lands the sam
   var game = Game { show: Show(1), gong: gong_at([35, 20, 0, 0], phase: 4.2) }
   dive(edit game)
   first = copy game.last_landing
-  expect levels(game)[0] < 30
+  expect levels_of(game.gong)[0] < 30
   drift(edit game, 10 * ticks_per_second, toward: Spot { y: 1.0 })
-  expect game.flea.spot.y > 0.9 and levels(game)[1] == 16
+  expect game.flea.spot.y > 0.9 and levels_of(game.gong)[1] == 16
 
   game.take_back()
   expect game.flea == Flea {} and game.gong == gong_at([35, 20, 0, 0], phase: 4.2)
@@ -174,7 +172,7 @@ test "when the key stays down, it's the dive from the top of the last bounce tha
   for _ in 0..2 { dive(edit game) }
   second = copy game.last_landing
   game.take_back()
-  expect levels(game) == [14, 0, 0, 0] and -0.02 < game.flea.climb <= 0.0
+  expect levels_of(game.gong) == [14, 0, 0, 0] and -0.02 < game.flea.climb <= 0.0
   dive(edit game)
   expect game.last_landing == second
 }
@@ -196,9 +194,9 @@ test "glass that has shattered since is whole, and takes its full time to shatte
     dive(edit game)
 
     // The tick of the landing was the first of the 90.
-    expect levels(game) == [50, 0, 0, 0] and ticks_to_free_sugar(edit game) == 89
+    expect levels_of(game.gong) == [50, 0, 0, 0] and ticks_to_free_sugar(edit game) == 89
     game.take_back()
-    expect levels(game) == [35, 0, 0, 0] and game.stage(:sugar) == :in_glass(0)
+    expect levels_of(game.gong) == [35, 0, 0, 0] and game.stage(:sugar) == :in_glass(0)
   }
 }
 
@@ -225,7 +223,7 @@ test "a prize that was collected since the dive stays collected, and so a win st
 
   progress = game.progress()
   game.take_back()
-  expect levels(game) == [70, 0, 0, 0] and game.flea == Flea {}
+  expect levels_of(game.gong) == [70, 0, 0, 0] and game.flea == Flea {}
   drift(edit game, 600)
   expect game.is_won() and game.progress() == progress
 }

@@ -1,22 +1,20 @@
 import math { pi, tau }
-import ./helpers { AnyGong, AnySpot, gong_at }
+import ./helpers { AnyGong, AnySpot, gong_at, levels_of }
 
 const going_down = pi / 2.0
-
-fn levels(gong: Gong) -> List<Int> { Pattern.all.map(pattern => gong.level(pattern)) }
 
 test "a landing feeds sinking metal, and damps rising metal" {
   (phase, level) = each((going_down, 70), (-going_down, 30))
   var gong = gong_at([50], phase: phase)
   gong.strike(Spot {}, 0.2)
-  expect levels(gong) == [level, 0, 0, 0]
+  expect levels_of(gong) == [level, 0, 0, 0]
 }
 
 test "one landing feeds one pattern and damps another" {
   // On the right rim, Seesaw's shape is 1 and Halo's is -0.7. The other two have a line there.
   var gong = gong_at([50, 50, 50, 50], phase: going_down)
   gong.strike(Spot { x: 1.0 }, 0.2)
-  expect levels(gong) == [36, 70, 50, 50]
+  expect levels_of(gong) == [36, 70, 50, 50]
 }
 
 test "a landing wakes every silent pattern that has no line there" (any_spot: AnySpot) {
@@ -42,7 +40,7 @@ test "a pattern stops at full strength" {
 test "a pattern halves in 35 seconds" {
   var gong = gong_at([80, 60, 40, 0])
   gong.ring(35.0)
-  expect levels(gong) == [40, 30, 20, 0]
+  expect levels_of(gong) == [40, 30, 20, 0]
 }
 
 test "the metal moves 400 times slower than its tone" {

@@ -3,7 +3,7 @@ import ./coach { advise }
 import ./flea { Controls, Flea, Steering, throw_height, ticks_per_second }
 import ./game { Game, with_prizes_free }
 import ./gong { Gong }
-import ./helpers { AnyGong, AnySpot, gong_at }
+import ./helpers { AnyGong, AnySpot, gong_at, shows_in_batch }
 import ./prizes { Prize }
 import ./shows { Show, ShowNumber }
 import ./spot { Spot }
@@ -90,8 +90,7 @@ test "whenever the coach says Grab, a bounce on the cross reaches the prize, by 
 
 test "in every show, Grab works as each prize's own mixture fades" {
   set_time_limit(3m)
-  hundreds = each(0..10)
-  for number in max(100 * hundreds, 1)..100 * (hundreds + 1) {
+  for number in shows_in_batch(each(0..10)) {
     show = Show(number)
     for prize in Prize.all {
       levels = show.globe(prize).mixture.bands.map(band => band.low)

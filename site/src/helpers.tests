@@ -1,6 +1,7 @@
-// Ways to build the gongs, spots and globes that tests need.
+// Ways to build and read the gongs, spots and globes that the rules' tests need.
 import math { tau }
 import ./gong { Gong, Wave }
+import ./patterns { Pattern }
 import ./prizes { Globe, Prize }
 import ./shows { Show }
 import ./spot { Spot }
@@ -14,6 +15,13 @@ pub fn gong_at(levels: [Int], phase: F64 = 0.0) -> Gong {
 
   result
 }
+
+// A gong on which only this pattern is sounding.
+pub fn alone(pattern: Pattern, level: Int, phase: F64) -> Gong {
+  gong_at(Pattern.all.map(other => if other == pattern { level } else { 0 }), phase: phase)
+}
+
+pub fn levels_of(gong: Gong) -> List<Int> { Pattern.all.map(pattern => gong.level(pattern)) }
 
 // Generated floats are mostly huge or tiny, so these spread bytes over the real ranges.
 pub data AnyGong { waves: [(u8, u8); 4] }
@@ -32,3 +40,8 @@ pub data AnySpot { radius: u8, angle: u8 }
 pub fn AnySpot.spot(self) -> Spot { Spot.polar(F64(@radius) / 255.0, F64(@angle) / 256.0 * tau) }
 
 pub fn in_show_1(prize: Prize) -> Globe { Show(1).globe(prize) }
+
+// The 999 shows in ten batches, so that a test of them all can run as ten short cases.
+pub fn shows_in_batch(batch: Int) -> List<Int> {
+  List.filled_by(100, i => 100 * batch + i).filter(number => number > 0)
+}

@@ -1,6 +1,6 @@
 // What's in view, and what covers what, in windows of each size.
 import test_tabs { BoundingBox, BrowserTab, css, wait }
-import ./page_helpers { advice, all_seven, levels, open_window, start_on_phone }
+import ./page_helpers { advice, levels, open_window, start_on_phone, won_save }
 
 with test_tabs
 
@@ -146,10 +146,10 @@ test "any touch screen shows the stage, the meters, the dive button and Take bac
   expect windows_that_fail(tab, view_box => is_playable(tab, view_box)) == []
 }
 
-// Playing for seven prizes would take too long, so another tab's save has them.
+// The win arrives as another tab's save.
 fn win_and_pause(tab: BrowserTab) {
   tab.click("Play")
-  tab.store(:local, "game", "\{\"progress\":\{\"collected\":{all_seven},\"seconds\":754}}")
+  tab.store(:local, "game", won_save(754))
 
   // Resume is where Play was, so a tap that came sooner would be dropped as half of a double tap.
   wait(1s)

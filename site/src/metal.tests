@@ -1,6 +1,6 @@
 import math { pi, tau }
 import ./gong { Wave }
-import ./helpers { gong_at }
+import ./helpers { alone, gong_at }
 import ./outlines { on_metal }
 
 fn painted(gong: Gong) -> List<u8> {
@@ -64,10 +64,6 @@ fn difference(pixel: [u8], color: Rgb) -> F64 {
   (red, green, blue) = (F64(pixel[0]), F64(pixel[1]), F64(pixel[2]))
   (light, other) = (red + green + blue, color.red + color.green + color.blue)
   (red / light - color.red / other).hypot(blue / light - color.blue / other)
-}
-
-fn alone(pattern: Pattern, level: Int, phase: F64) -> Gong {
-  gong_at(Pattern.all.map(other => if other == pattern { level } else { 0 }), phase: phase)
 }
 
 fn gain_from_landing(gong: Gong, spot: Spot, pattern: Pattern) -> F64 {

@@ -1,4 +1,4 @@
-import ./helpers { gong_at }
+import ./helpers { alone, gong_at }
 import ./patterns { Pattern }
 
 test "Seesaw at half strength lifts the right rim by 9 units, and lowers the left by as much" {
@@ -7,6 +7,6 @@ test "Seesaw at half strength lifts the right rim by 9 units, and lowers the lef
 }
 
 test "a pattern doesn't move its own lines" (pattern: Pattern) {
-  alone = gong_at(Pattern.all.map(other => if other == pattern { 100 } else { 0 }))
-  for line in pattern.lines() { expect outline(alone, line) == outline(Gong {}, line) }
+  gong = alone(pattern, 100, 0.0)
+  for line in pattern.lines() { expect outline(gong, line) == outline(Gong {}, line) }
 }

@@ -2,8 +2,22 @@
 import test_tabs { BrowserTab, becomes_true, css, open_blank_tab, open_tab, wait }
 import ./camera { Point }
 
-// The prizes of a finished game, as they're saved.
-pub const all_seven = `["sugar","cherry","key","feather","gem","moon","crown"]`
+// The save of a game with all seven prizes, which would take a test too long to play for. It's
+// written out by hand, so that a change in the saves' format fails the tests.
+pub fn won_save(seconds: Int, best_seconds: Int? = none) -> Text {
+  collected = `["sugar","cherry","key","feather","gem","moon","crown"]`
+  best = if best_seconds is some(time) { ",\"best_seconds\":{time}" } else { "" }
+  "\{\"progress\":\{\"collected\":{collected},\"seconds\":{seconds}}{best}}"
+}
+
+// Opens the page in a browser that already has these texts under these keys.
+pub fn open_with_storage(stored: [(Str, Str)], address: Str = "/") -> BrowserTab {
+  tab = open_blank_tab()
+  for (key, text) in stored { tab.store(:local, key, text) }
+  tab.visit(address)
+  tab.set_frame_rate(10)
+  tab
+}
 
 pub fn start_game(address: Str = "/") -> BrowserTab {
   tab = open_tab(address)
@@ -27,6 +41,20 @@ pub fn start_on_phone(width: Int, height: Int) -> BrowserTab {
   tab
 }
 
+pub fn go_to_show(tab: BrowserTab, typed: Str) {
+  tab.click("Shows")
+  tab.type("Show number", typed)
+  tab.press("enter")
+}
+
+// Each row of the Shows dialog has a show, its prizes and its best time.
+pub fn listed_shows(tab: BrowserTab) -> List<Text> { tab.texts(css("tbody tr:has(button)")) }
+
+pub fn confirm_start_over(tab: BrowserTab) {
+  tab.click("Start over")
+  tab.click("Yes, start over")
+}
+
 // Where a piece of the picture is drawn, read from its `translate(x y)`.
 pub fn place_of(tab: BrowserTab, selector: Str) -> Point {
   transform = tab.attribute(css(selector), "transform") else panic("it has no transform")
@@ -38,6 +66,17 @@ pub fn place_of(tab: BrowserTab, selector: Str) -> Point {
 // The meters' numbers for Halo, Seesaw, Clover and Star.
 pub fn levels(tab: BrowserTab) -> List<Int> {
   tab.texts(css(".meter .level")).map(text => text.to_int() else panic("a level is a number"))
+}
+
+pub fn is_rising(tab: BrowserTab) -> Bool { tab.attribute(css("#flea"), "data-pose") == "leaping" }
+
+pub fn is_diving(tab: BrowserTab) -> Bool { tab.attribute(css("#flea"), "data-pose") == "diving" }
+
+// What a tag promises that a dive would do to its pattern, which is negative if it would damp it.
+pub fn promise(tab: BrowserTab, tag: Str = ".tag[data-pattern=halo]") -> Int {
+  words = tab.texts(css("{tag} .change")).join("")
+  if words == "still" { return 0 }
+  words.replace("▲", "").replace("▼", "-").to_int() else panic("the tag has a number")
 }
 
 // Holds Space until she has landed from her own small hop.
@@ -65,7 +104,7 @@ pub fn collect_prize(tab: BrowserTab) {
   count = tab.texts(css("#count"))
   shatter_glass(tab)
   prize = place_of(tab, ".prize.goal")
-  expect becomes_true(8s, () => tab.attribute(css("#flea"), "data-pose") == "leaping")
+  expect becomes_true(8s, () => is_rising(tab))
   tab.point_at(css("#scene"), prize.x, prize.y)
   expect becomes_true(8s, () => tab.texts(css("#count")) != count)
 }
@@ -73,7 +112,7 @@ pub fn collect_prize(tab: BrowserTab) {
 // Dives on the center until Halo is past 40, and pauses once it has faded to just that.
 pub fn pause_with_halo_at_40(tab: BrowserTab) {
   while levels(tab)[0] < 41 {
-    if tab.has_text(css(".tag[data-pattern=halo]"), "▲") { dive(tab) }
+    if promise(tab) > 0 { dive(tab) }
     wait(200ms)
   }
 
@@ -91,8 +130,8 @@ pub fn standing(tab: BrowserTab) -> Text {
 fn is_time_to_dive(tab: BrowserTab) -> Bool {
   mark = place_of(tab, ".mark:first-child")
   shadow = place_of(tab, "#shadow")
-  arrow = if advice(tab).starts_with("Feed") { "▲" } else { "▼" }
-  promised = tab.texts(css(".featured .change")).join("").strip_prefix(arrow)?.to_int() else 0
+  sign = if advice(tab).starts_with("Feed") { 1 } else { -1 }
+  gain = sign * promise(tab, tag: ".tag.featured")
   tab.point_at(css("#scene"), mark.x, mark.y)
-  promised >= 7 and (shadow.x - mark.x).hypot(shadow.y - mark.y) < 25.0
+  gain >= 7 and (shadow.x - mark.x).hypot(shadow.y - mark.y) < 25.0
 }

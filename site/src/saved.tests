@@ -1,16 +1,14 @@
-import test_tabs { BrowserTab, becomes_true, css, open_blank_tab, open_tab, role, wait }
+import test_tabs { BrowserTab, becomes_true, css, open_tab, role, wait }
 import ./page_helpers {
-  advice, all_seven, dive, levels, place_of, shatter_glass, standing, start_game,
+  advice, confirm_start_over, dive, is_rising, levels, open_with_storage, place_of, shatter_glass,
+  standing, start_game, won_save,
 }
 import ./prizes { Prize }
 
 with test_tabs
 
 fn resume(saved_text: Str) -> BrowserTab {
-  tab = open_blank_tab()
-  tab.store(:local, "game", saved_text)
-  tab.visit("/")
-  tab.set_frame_rate(10)
+  tab = open_with_storage([("game", saved_text)])
   tab.click("Play")
   tab
 }
@@ -23,8 +21,7 @@ test "prizes and the clock outlast a reload, until the player starts over" {
   expect tab.texts(role(:timer)) == ["1:01"]
   expect tab.count(css(".glass")) == 5 and tab.count(css(".taken")) == 0
 
-  tab.click("Start over")
-  tab.click("Yes, start over")
+  confirm_start_over(tab)
   tab.reload()
   expect tab.texts(css("#count")) == ["0 of 7 prizes"] and tab.texts(role(:timer)) == ["0:00"]
 }
@@ -42,9 +39,7 @@ test "a save with a detail that the page doesn't know opens, and is copied aside
   set_time_limit(2m)
   (number, key) = each((1, "game"), (42, "game/42"))
   text = each(with_medals, with_inner_medals)
-  tab = open_blank_tab()
-  tab.store(:local, key, text)
-  tab.visit("/?show={number}")
+  tab = open_with_storage([(key, text)], address: "/?show={number}")
   expect standing(tab) == "Show {number}, 0:58, 1 of 7 prizes" and tab.is_visible("Key, collected")
   play_for(tab, "Play", 2200ms)
   expect tab.stored(:local, "{key}.replaced") == text
@@ -65,8 +60,7 @@ test "an unknown detail that another tab saves is copied aside too, even on star
   expect tab.stored(:local, "game.replaced") == with_inner_medals
 
   tab.store(:local, "game", with_medals)
-  tab.click("Start over")
-  tab.click("Yes, start over")
+  confirm_start_over(tab)
   expect tab.stored(:local, "game.replaced") == with_medals
 }
 
@@ -96,7 +90,7 @@ test "the last prize stops the clock, and the quicker time is kept as the best" 
   all_but_one = `{"collected":["cherry","key","feather","gem","moon","crown"],"seconds":300}`
   tab = resume("\{\"progress\":{all_but_one},\"best_seconds\":{old_best}}")
   shatter_glass(tab)
-  expect becomes_true(8s, () => tab.attribute(css("#flea"), "data-pose") == "leaping")
+  expect becomes_true(8s, () => is_rising(tab))
   ring = place_of(tab, ".prize-ring")
   tab.point_at(css("#scene"), ring.x, ring.y)
   expect becomes_true(8s, () => advice(tab) == "Bravo!")
@@ -163,7 +157,7 @@ test "a tab that was opened earlier doesn't erase the prizes that were won since
 }
 
 test "a tab with a finished game doesn't erase the next game's prizes" {
-  finished = resume("\{\"progress\":\{\"collected\":{all_seven},\"seconds\":300}}")
+  finished = resume(won_save(300))
   finished.click("Pause")
   resume(two_prizes).close()
   play_for(finished, "Resume", 1500ms)
@@ -212,7 +206,7 @@ test "whatever two tabs have done, going back to the first changes no prize" {
 
 test "a first win is the best time, and a tab that was already open doesn't lose it" {
   other = open_tab("/")
-  winner = resume("\{\"progress\":\{\"collected\":{all_seven},\"seconds\":300}}")
+  winner = resume(won_save(300))
   expect winner.texts(css("#finale p")) == ["All seven in 5:00. Your best is 5:00."]
 
   play_for(other, "Play", 1500ms)

@@ -1,8 +1,9 @@
 // Which show a page opens, and what tabs on different shows do to each other.
-import test_tabs { BrowserTab, css, open_blank_tab, open_tab, wait }
+import test_tabs { BrowserTab, css, open_tab, wait }
 import ./camera { Point }
 import ./page_helpers {
-  advice, all_seven, collect_prize, levels, pause_with_halo_at_40, place_of, standing, start_game,
+  advice, collect_prize, confirm_start_over, go_to_show, levels, open_with_storage,
+  pause_with_halo_at_40, place_of, standing, start_game, won_save,
 }
 
 with test_tabs
@@ -59,9 +60,7 @@ test "an address with a bad number does the same, and says so" {
 }
 
 test "if the last show played can't be read, it's show 1" {
-  tab = open_blank_tab()
-  tab.store(:local, "last_played", each("1000", "wasp"))
-  tab.visit("/")
+  tab = open_with_storage([("last_played", each("1000", "wasp"))])
   expect tab.texts(css("#show")) == ["Show 1"]
 }
 
@@ -97,21 +96,13 @@ type Deed = play | start_over | win | visit_show_8
 fn do_in_show_1(tab: BrowserTab, deed: Deed) {
   match deed {
     :play => tab.click("Play")
-    :start_over => {
-      tab.click("Start over")
-      tab.click("Yes, start over")
-    }
+    :start_over => confirm_start_over(tab)
     :win => {
-      tab.store(:local, "game", "\{\"progress\":\{\"collected\":{all_seven},\"seconds\":100}}")
+      tab.store(:local, "game", won_save(100))
       tab.click("Play")
     }
     :visit_show_8 => {
-      for number in ["8", "1"] {
-        tab.click("Shows")
-        tab.type("Show number", number)
-        tab.press("enter")
-      }
-
+      for number in ["8", "1"] { go_to_show(tab, number) }
       tab.click("Play")
     }
   }

@@ -1,5 +1,5 @@
 import test_tabs { BrowserTab, becomes_true, css, open_tab, role, wait }
-import ./page_helpers { advice, levels, place_of, shatter_glass, start_game }
+import ./page_helpers { advice, is_rising, levels, place_of, shatter_glass, start_game }
 
 with test_tabs
 
@@ -22,7 +22,7 @@ test "the right mixture frees a prize, and touching it collects it once" {
 
   // Pointing at the prize itself does as well as pointing at the ring under it.
   target = place_of(tab, each(".prize-ring", "[data-prize=sugar]"))
-  expect becomes_true(8s, () => tab.attribute(css("#flea"), "data-pose") == "leaping")
+  expect becomes_true(8s, () => is_rising(tab))
   tab.point_at(css("#scene"), target.x, target.y)
   wait(8s)
   expect tab.texts(css("#count, #next")) == ["1 of 7 prizes", "Next: Cherries"]

@@ -1,47 +1,35 @@
-import test_tabs { BrowserTab, css, open_blank_tab, open_tab, role, wait }
+import test_tabs { css, open_blank_tab, open_tab, role, wait }
 import ./page_helpers {
-  advice, collect_prize, dive, levels, pause_with_halo_at_40, place_of, standing, start_game,
+  advice, collect_prize, confirm_start_over, dive, go_to_show, levels, listed_shows,
+  open_with_storage, pause_with_halo_at_40, place_of, standing, start_game,
 }
 
 with test_tabs
 
-fn type_show(tab: BrowserTab, number: Str) {
-  tab.click("Shows")
-  tab.type("Show number", number)
-  tab.press("enter")
-}
-
-// Each row has a show, its prizes and its best time.
-fn listed(tab: BrowserTab) -> List<Text> { tab.texts(css("tbody tr:has(button)")) }
-
 test "each show keeps its own prizes, clock and best time, and an old save is show 1's" {
   set_time_limit(3m)
-  tab = open_blank_tab()
   old_save = `{"progress":{"collected":["sugar","key"],"seconds":58},"best_seconds":300}`
-  tab.store(:local, "game", old_save)
-  tab.visit("/")
-  tab.set_frame_rate(10)
+  tab = open_with_storage([("game", old_save)])
   expect standing(tab) == "Show 1, 0:58, 2 of 7 prizes"
 
-  type_show(tab, "42")
+  go_to_show(tab, "42")
   expect standing(tab) == "Show 42, 0:00, 0 of 7 prizes" and tab.address() == "/?show=42"
   tab.click("Play")
   tab.click("Go for the cherries")
   collect_prize(tab)
   while tab.texts(role(:timer))[0] < "0:31" { wait(200ms) }
   tab.click("Shows")
-  expect listed(tab) == ["Show 1 2 of 7 5:00", "Show 42 1 of 7 None"]
+  expect listed_shows(tab) == ["Show 1 2 of 7 5:00", "Show 42 1 of 7 None"]
   expect standing(tab) == "Show 42, 0:31, 1 of 7 prizes"
 
   tab.click("Show 1")
   expect standing(tab) == "Show 1, 0:58, 2 of 7 prizes" and levels(tab) == [0, 0, 0, 0]
   expect tab.is_disabled("Key, collected") and tab.count(css(".taken")) == 0
 
-  tab.click("Start over")
-  tab.click("Yes, start over")
+  confirm_start_over(tab)
   tab.reload()
   tab.click("Shows")
-  expect listed(tab) == ["Show 1 0 of 7 5:00", "Show 42 1 of 7 None"]
+  expect listed_shows(tab) == ["Show 1 0 of 7 5:00", "Show 42 1 of 7 None"]
   tab.click("Show 42")
   expect standing(tab) == "Show 42, 0:31, 1 of 7 prizes" and tab.is_disabled("Cherries, collected")
 }
@@ -62,7 +50,7 @@ test "a bad number is refused, and neither it nor the show that's on changes any
   }
 
   tab.click("Show 1")
-  type_show(tab, "1")
+  go_to_show(tab, "1")
   expect tab.count(role(:dialog)) == 0
   expect advice(tab) == "Paused" and levels(tab) == [40, 0, 0, 0]
   expect (standing(tab), place_of(tab, "#flea"), tab.address()) == before
@@ -94,10 +82,10 @@ test "by keys alone, another show opens as a reload would, and Enter plays it" {
 test "the list has the shows that were begun, in any tab, and not those that were looked at" {
   tab = open_tab("/?show=5")
   tab.click("Shows")
-  expect listed(tab) == [] and tab.is_visible("Shows that you begin will be listed here.")
+  expect listed_shows(tab) == [] and tab.is_visible("Shows that you begin will be listed here.")
   start_game("/?show=100").close()
   start_game("/?show=20").close()
-  expect listed(tab) == ["Show 20 0 of 7 None", "Show 100 0 of 7 None"]
+  expect listed_shows(tab) == ["Show 20 0 of 7 None", "Show 100 0 of 7 None"]
 }
 
 test "if the browser can't save, shows can be changed and played, and last for the visit" {
@@ -105,7 +93,7 @@ test "if the browser can't save, shows can be changed and played, and last for t
   tab.set_frame_rate(10)
   tab.set_storage_full(true)
   for (number, time) in [("42", 2500ms), ("7", 1500ms)] {
-    type_show(tab, number)
+    go_to_show(tab, number)
     tab.click("Play")
     wait(time)
   }

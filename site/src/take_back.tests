@@ -1,7 +1,10 @@
 // Taking back a dive on the page. game.tests has the rules themselves.
 import test_tabs { BrowserTab, becomes_true, css, role, wait }
 import ./camera { Point }
-import ./page_helpers { advice, collect_prize, dive, levels, place_of, standing, start_game }
+import ./page_helpers {
+  advice, collect_prize, confirm_start_over, dive, go_to_show, is_diving, levels, place_of, promise,
+  standing, start_game, won_save,
+}
 
 with test_tabs
 
@@ -9,8 +12,6 @@ with test_tabs
 fn scene(tab: BrowserTab) -> (Point, Text?, List<Int>) {
   (place_of(tab, "#flea"), tab.attribute(css(".rim"), "d"), levels(tab))
 }
-
-fn is_diving(tab: BrowserTab) -> Bool { tab.attribute(css("#flea"), "data-pose") == "diving" }
 
 fn expect_nothing_to_take_back(tab: BrowserTab) {
   before = scene(tab)
@@ -39,12 +40,6 @@ test "taking back the first dive silences the gong, and the clock runs on" {
   wait(1s)
   expect tab.texts(role(:timer)) == ["0:04"]
   expect_nothing_to_take_back(tab)
-}
-
-// What the tag promises that a dive would do to Halo.
-fn promise(tab: BrowserTab) -> Int {
-  tag = tab.texts(css(".tag[data-pattern=halo] .change")).join("")
-  tag.replace("▲", "").replace("▼", "-").to_int() else panic("Halo's tag has a number")
 }
 
 test "ten seconds after a bad dive she's back over the center, and the same dive does the same" {
@@ -209,18 +204,12 @@ test "the keys still work once the button that had the focus is disabled" {
 
 type Break = reload | start_over | play_again | other_show | other_show_and_back | other_tab
 
-fn go_to_show(tab: BrowserTab, number: Int) {
-  tab.click("Shows")
-  tab.type("Show number", "{number}")
-  tab.press("enter")
-}
-
 test "there's nothing to take back in a game that has been reloaded, begun again or swapped" {
   set_time_limit(2m)
   way = each(Break.all)
   tab = start_game()
   if way == :play_again {
-    tab.store(:local, "game", "\{\"progress\":\{\"collected\":{page_helpers.all_seven}}}")
+    tab.store(:local, "game", won_save(0))
     wait(2s)
     tab.click("Resume")
   }
@@ -229,13 +218,10 @@ test "there's nothing to take back in a game that has been reloaded, begun again
   expect levels(tab)[0] > 5
   match way {
     :reload => tab.reload()
-    :start_over => {
-      tab.click("Start over")
-      tab.click("Yes, start over")
-    }
+    :start_over => confirm_start_over(tab)
     :play_again => tab.click("Play again")
-    :other_show => go_to_show(tab, 42)
-    :other_show_and_back => for number in [42, 1] { go_to_show(tab, number) }
+    :other_show => go_to_show(tab, "42")
+    :other_show_and_back => for number in ["42", "1"] { go_to_show(tab, number) }
     :other_tab => tab.store(:local, "game", `{"progress":{"seconds":9}}`)
   }
 

@@ -1,8 +1,6 @@
 import test_tabs { becomes_true, css, wait }
 import ./camera { Point }
-import ./page_helpers {
-  advice, dive, is_rising, levels, place_of, promise, shatter_glass, start_game,
-}
+import ./page_helpers { dive, levels, place_of, promise, start_game }
 
 with test_tabs
 
@@ -68,36 +66,5 @@ test "the tags are larger in a small window, and follow its size" {
     wait(100ms)
     unit = tab.bounding_box(css("#scene")).width / 1000.0
     expect (tab.bounding_box(css(".tag")).width / unit).is_near(56.0 * scale, 0.1)
-  }
-}
-
-test "in show 96, a bounce on the cross and the arrows take her to the sugar cube" {
-  set_time_limit(2m)
-  tab = start_game("/?show=96")
-  shatter_glass(tab)
-
-  // She waits on Seesaw's line, which leaves it to fade.
-  tab.point_at(css("#scene"), 500.0, 610.0)
-  while levels(tab)[1] > 43 { wait(100ms) }
-  expect advice(tab) == "Grab the sugar cube"
-  cross = place_of(tab, ".mark")
-  tab.point_at(css("#scene"), cross.x, cross.y)
-  wait(1s)
-  expect becomes_true(5s, () => not is_rising(tab))
-  expect becomes_true(5s, () => is_rising(tab))
-
-  // The cube's ring is at 178.8, 564.2.
-  while tab.texts(css("#count")) == ["0 of 7 prizes"] {
-    shadow = place_of(tab, "#shadow")
-    keys = [
-      ("left", shadow.x > 205.0),
-      ("right", shadow.x < 153.0),
-      ("up", shadow.y > 580.0),
-    ].filter(((_, is_needed)) => is_needed)
-    for (key, _) in keys { tab.key_down(key) }
-    was_falling = not is_rising(tab)
-    wait(100ms)
-    for (key, _) in keys { tab.key_up(key) }
-    expect not (was_falling and is_rising(tab))
   }
 }

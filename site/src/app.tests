@@ -21,6 +21,11 @@ test "a reload in the middle of play starts afresh, with the sound as it was" {
   expect levels(tab) == [0, 0, 0, 0]
 }
 
+test "the sound switch is kept for the next visit" {
+  open_tab("/").click("Sound")
+  expect open_tab("/").attribute("Sound", "aria-pressed") == "false"
+}
+
 test "a pause freezes the flea and the metal" {
   tab = start_game()
   dive(tab)

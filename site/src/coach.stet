@@ -94,7 +94,7 @@ fn on_halo_ring(degrees: [F64]) -> List<Spot> {
 const lively_candidates: List<Spot> =
   [Spot {}] + List.filled_by(7, i => Spot.polar(0.88, F64(i) * tau / 24.0))
 
-fn liveliest_spot(gong: Gong) -> Spot {
+pub fn liveliest_spot(gong: Gong) -> Spot {
   lively_candidates.max_by(spot => gong.swing_at(spot)) else panic("there are candidates")
 }
 

@@ -2,7 +2,8 @@ import random
 import ./flea { Controls, ticks_per_second }
 import ./helpers { gong_at, in_show_1, shows_in_batch }
 import ./mixtures { hushed, loud, middle }
-import ./shows { Show, ShowNumber }
+import ./player_helpers { obey, played_by }
+import ./shows { Show }
 
 test "the coach names the pattern that's furthest out" {
   (sugar, cherry) = (in_show_1(:sugar).mixture, in_show_1(:cherry).mixture)
@@ -44,52 +45,6 @@ test "the coach's words say which way to go" {
   expect advice.headline() == headline and advice.detail().ends_with("tag shows {arrow}.")
 }
 
-fn obey(game: Game, prize: Prize) -> Controls { follow(advise(game, prize), game, prize) }
-
-// Does what the advice says, using only what the page shows.
-fn follow(advice: Advice, game: Game, prize: Prize) -> Controls {
-  flea = game.flea
-  is_high_enough = flea.height > prize.height or (flea.climb > 0.0 and was_thrown_to(game, prize))
-  if advice is :grab(_, _) and is_high_enough {
-    return Controls { steering: :toward(game.show.globe(prize).spot) }
-  }
-
-  marks = advice.marks(game.gong)
-  mark = marks.min_by(spot => spot.distance_to(flea.spot)) else return Controls {}
-  forecast = game.forecast()
-  gain = match advice {
-    :feed(pattern) => forecast.change(pattern)
-    :damp(pattern) => -forecast.change(pattern)
-    else => Pattern.all.sum(pattern => forecast.change(pattern))
-  }
-
-  is_ready = flea.spot.distance_to(mark) < 0.06 and flea.climb < 0.3 and gain >= 6
-  Controls { steering: :toward(mark), holds_dive: is_ready or flea.is_diving() }
-}
-
-fn was_thrown_to(game: Game, prize: Prize) -> Bool {
-  landing = game.last_landing else return false
-  throw_height(landing.after, landing.spot) >= prize.height
-}
-
-// Returns the game once it's won, or after this many seconds.
-fn played_by(
-  player: fn(Game, Prize) -> Controls,
-  number: ShowNumber,
-  ticks_between_looks: Int,
-  seconds_allowed: Int,
-) -> Game {
-  var game = Game(Show(number))
-  for prize in Prize.all {
-    while not game.has(prize) and game.seconds() < seconds_allowed {
-      controls = player(game, prize)
-      for _ in 0..ticks_between_looks { game.step(controls) }
-    }
-  }
-
-  game
-}
-
 test "a slow player who obeys the coach wins every prize" {
   set_time_limit(2m)
   game = played_by(obey, each(1, 2, 42, 500, 999), each(15, 30, 45), 600)
@@ -125,26 +80,4 @@ test "diving at random doesn't build a roar" {
   }
 
   expect game.stage(:crown) == :in_glass(0)
-}
-
-// The player of the recorded games, who goes for any freed prize from the liveliest spot.
-fn play_as_recorded(game: Game, prize: Prize) -> Controls {
-  if game.stage(prize) != :bare { return obey(game, prize) }
-  spot = liveliest_spot(game.gong)
-  is_too_quiet = throw_height(game.gong, spot) < prize.height
-  follow(if is_too_quiet { :get_louder } else { :grab(prize, spot) }, game, prize)
-}
-
-fn ending_of(number: ShowNumber) -> Text {
-  game = played_by(play_as_recorded, number, 30, 600)
-  strengths = Pattern.all.map(pattern => game.gong.strength(pattern).to_fixed(6)).join(" ")
-  "{game.seconds()} s, {game.landings} landings, height {game.flea.height.to_fixed(6)}, {strengths}"
-}
-
-// These were recorded before there was a Take back.
-test "a game in which nothing is taken back plays as it always has" {
-  expect ending_of(1) == "136 s, 88 landings, height 1.106607, 0.640244 0.856617 0.753031 0.688617"
-  expect ending_of(42) == "114 s, 72 landings, height 1.113410, 0.474782 0.549099 0.640366 0.821981"
-  expect ending_of(999)
-    == "122 s, 78 landings, height 1.073545, 0.553374 0.856461 0.385785 0.876074"
 }

@@ -1,9 +1,11 @@
 // Doing as the coach says when it says "Grab".
+import test_tabs { becomes_true, css, wait }
 import ./coach { advise }
 import ./flea { Controls, Flea, Steering, throw_height, ticks_per_second }
 import ./game { Game, with_prizes_free }
 import ./gong { Gong }
 import ./helpers { AnyGong, AnySpot, gong_at, shows_in_batch }
+import ./page_helpers { advice, is_rising, levels, place_of, shatter_glass, start_game }
 import ./prizes { Prize }
 import ./shows { Show, ShowNumber }
 import ./spot { Spot }
@@ -131,5 +133,37 @@ test "fading doesn't move a cross that would still easily do" (number: ShowNumbe
       if not is_easy_from(cross, show, faded, prize) { break }
       expect advise(with_prizes_free(show, faded), prize) == advice
     }
+  }
+}
+
+test "on the page, a bounce on the cross and the arrows take her to show 96's sugar cube"
+    with test_tabs {
+  set_time_limit(2m)
+  tab = start_game("/?show=96")
+  shatter_glass(tab)
+
+  // She waits on Seesaw's line, which leaves it to fade.
+  tab.point_at(css("#scene"), 500.0, 610.0)
+  while levels(tab)[1] > 43 { wait(100ms) }
+  expect advice(tab) == "Grab the sugar cube"
+  cross = place_of(tab, ".mark")
+  tab.point_at(css("#scene"), cross.x, cross.y)
+  wait(1s)
+  expect becomes_true(5s, () => not is_rising(tab))
+  expect becomes_true(5s, () => is_rising(tab))
+
+  // The cube's ring is at 178.8, 564.2.
+  while tab.texts(css("#count")) == ["0 of 7 prizes"] {
+    shadow = place_of(tab, "#shadow")
+    keys = [
+      ("left", shadow.x > 205.0),
+      ("right", shadow.x < 153.0),
+      ("up", shadow.y > 580.0),
+    ].filter(((_, is_needed)) => is_needed)
+    for (key, _) in keys { tab.key_down(key) }
+    was_falling = not is_rising(tab)
+    wait(100ms)
+    for (key, _) in keys { tab.key_up(key) }
+    expect not (was_falling and is_rising(tab))
   }
 }

@@ -90,31 +90,3 @@ test "lifting the finger lets go of the dive button, and so does an interrupted 
   if each(true, false) { tab.finger_up() } else { tab.cancel_touch() }
   expect tab.count(css(".held")) == 0
 }
-
-test "a tap on Take back takes back the last dive, and neither steers nor dives" {
-  is_still_holding = each(false, true)
-  tab = start_on_phone(375, 553)
-  wait(1s)
-  before = place_of(tab, "#flea")
-  tab.finger_down("Hold to dive", 40.0, 20.0)
-  wait(200ms)
-  expect levels(tab)[0] >= 3
-  if not is_still_holding { tab.finger_up() }
-
-  tab.finger_down("Take back", 40.0, 20.0, finger: 2)
-  tab.finger_up(finger: 2)
-  expect levels(tab) == [0, 0, 0, 0] and place_of(tab, "#flea") == before
-  wait(300ms)
-  expect levels(tab) == [0, 0, 0, 0] and place_of(tab, "#flea").x == 500.0
-  expect tab.is_disabled("Take back") and tab.count(css(".held")) == 0
-
-  if is_still_holding { tab.finger_up() }
-  tab.finger_down("Hold to dive", 40.0, 20.0)
-  wait(200ms)
-  expect levels(tab)[0] > 0
-}
-
-test "the help mentions Take back, for keys and for touch" {
-  tab = if each(true, false) { start_game() } else { start_on_phone(375, 553) }
-  expect tab.screen().contains("Take back undoes your last dive.")
-}

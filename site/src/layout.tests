@@ -80,11 +80,6 @@ test "a short sideways phone shows the dive button and Take back, and they work"
   expect levels(tab) == [0, 0, 0, 0]
 }
 
-test "the dive button is in view on a small phone, between the browser's own bars" {
-  button = start_on_phone(375, 553).bounding_box("Hold to dive")
-  expect button.y + button.height <= 553.0
-}
-
 test "the news that the browser can't save is clear of the dive button" {
   tab = start_on_phone(375, 553)
   tab.set_storage_full(true)

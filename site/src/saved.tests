@@ -236,8 +236,3 @@ test "a tab that missed another's save takes it up, and doesn't save over it" {
   tab.click("Play")
   expect tab.texts(css("#count")) == ["2 of 7 prizes"] and tab.stored(:local, "game") == two_prizes
 }
-
-test "the sound switch is kept for the next visit" {
-  open_tab("/").click("Sound")
-  expect open_tab("/").attribute("Sound", "aria-pressed") == "false"
-}

@@ -3,7 +3,7 @@ import test_tabs { BrowserTab, becomes_true, css, role, wait }
 import ./camera { Point }
 import ./page_helpers {
   advice, collect_prize, confirm_start_over, dive, go_to_show, is_diving, levels, place_of, promise,
-  standing, start_game, won_save,
+  standing, start_game, start_on_phone, won_save,
 }
 
 with test_tabs
@@ -157,6 +157,29 @@ test "a dive that's still held doesn't dive again until it's pressed afresh" {
   expect levels(tab)[0] >= 3
 }
 
+test "a tap on Take back takes back the last dive, and neither steers nor dives" {
+  is_still_holding = each(false, true)
+  tab = start_on_phone(375, 553)
+  wait(1s)
+  before = place_of(tab, "#flea")
+  tab.finger_down("Hold to dive", 40.0, 20.0)
+  wait(200ms)
+  expect levels(tab)[0] >= 3
+  if not is_still_holding { tab.finger_up() }
+
+  tab.finger_down("Take back", 40.0, 20.0, finger: 2)
+  tab.finger_up(finger: 2)
+  expect levels(tab) == [0, 0, 0, 0] and place_of(tab, "#flea") == before
+  wait(300ms)
+  expect levels(tab) == [0, 0, 0, 0] and place_of(tab, "#flea").x == 500.0
+  expect tab.is_disabled("Take back") and tab.count(css(".held")) == 0
+
+  if is_still_holding { tab.finger_up() }
+  tab.finger_down("Hold to dive", 40.0, 20.0)
+  wait(200ms)
+  expect levels(tab)[0] > 0
+}
+
 test "a dive is taken back in midair, and a held arrow goes on steering" {
   tab = start_game()
   dive(tab)
@@ -229,4 +252,9 @@ test "there's nothing to take back in a game that has been reloaded, begun again
   wait(500ms)
   expect advice(tab).starts_with("Feed")
   expect_nothing_to_take_back(tab)
+}
+
+test "the help mentions Take back, for keys and for touch" {
+  tab = if each(true, false) { start_game() } else { start_on_phone(375, 553) }
+  expect tab.screen().contains("Take back undoes your last dive.")
 }

@@ -1,5 +1,5 @@
 import test_tabs { css, open_tab, wait }
-import ./page_helpers { advice, confirm_start_over, dive, levels, place_of, start_game }
+import ./page_helpers { advice, confirm_start_over, dive, levels, place_of, standing, start_game }
 
 with test_tabs
 
@@ -114,6 +114,14 @@ test "P and Escape pause and resume once for each press, and leave shortcuts to 
   expect advice(tab) == "Paused"
   tab.press(key)
   expect advice(tab) == "Feed Halo"
+}
+
+test "P, Escape and B do nothing before Play" {
+  tab = open_tab("/")
+  for key in ["p", "escape", "b"] { tab.press(key) }
+  wait(1s)
+  expect advice(tab) == "One flea. One enormous gong." and levels(tab) == [0, 0, 0, 0]
+  expect standing(tab) == "Show 1, 0:00, 0 of 7 prizes"
 }
 
 test "leaving before the game has begun keeps the welcome" {

@@ -1,5 +1,6 @@
 // Doing as the coach says when it says "Grab".
 import test_tabs { becomes_true, css, wait }
+import ./camera
 import ./coach { advise }
 import ./flea { Controls, Flea, Steering, throw_height, ticks_per_second }
 import ./game { Game, with_prizes_free }
@@ -51,8 +52,12 @@ test "a bounce on the cross gets her to the prize by keys" {
   for cross in advice.marks(gong) { expect Player {}.takes_from(cross, show, gong, prize) }
 }
 
-test "with Seesaw at 30, the coach asks for more before show 96's sugar cube" {
-  expect advise(with_prizes_free(Show(96), gong_at([0, 30])), :sugar).headline() == "Louder!"
+test "as Seesaw fades, Grab by show 96's sugar cube turns to Louder on the other side" {
+  (level, headline, across) = each((40, "Grab the sugar cube", 112.8), (30, "Louder!", 887.2))
+  gong = gong_at([0, level])
+  advice = advise(with_prizes_free(Show(96), gong), :sugar)
+  [cross] = advice.marks(gong) else panic("there's one cross")
+  expect advice.headline() == headline and camera.project(cross).x.is_near(across, 0.01)
 }
 
 test "with Halo alone, the cross for show 1's sugar cube is at the center" {

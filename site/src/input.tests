@@ -25,6 +25,19 @@ test "up steers her to the back of the gong, and down to the front" {
   expect shadow.x == 500.0 and 80.0 < (shadow.y - 610.0) * direction < 120.0
 }
 
+test "opposite keys cancel out, however many are held, and the one that's left steers" {
+  tab = start_game()
+  for key in ["left", "right"] { tab.key_down(key) }
+  wait(500ms)
+  expect place_of(tab, "#flea").x == 500.0
+  tab.key_down("a")
+  wait(500ms)
+  expect place_of(tab, "#flea").x == 500.0
+  for key in ["left", "right"] { tab.key_up(key) }
+  wait(2s)
+  expect place_of(tab, "#flea").x == 86.4
+}
+
 test "she follows the mouse until a key takes over" {
   tab = start_game()
   tab.point_at(css("#scene"), 720.0, 610.0)

@@ -109,13 +109,17 @@ pub fn collect_prize(tab: BrowserTab) {
   expect becomes_true(8s, () => tab.texts(css("#count")) != count)
 }
 
-// Dives on the center until Halo is past 40, and pauses once it has faded to just that.
-pub fn pause_with_halo_at_40(tab: BrowserTab) {
-  while levels(tab)[0] < 41 {
+// Dives on the center, where she starts, until Halo has reached this level.
+pub fn feed_halo(tab: BrowserTab, level: Int) {
+  while levels(tab)[0] < level {
     if promise(tab) > 0 { dive(tab) }
     wait(200ms)
   }
+}
 
+// Feeds Halo past 40, and pauses once it has faded to just that.
+pub fn pause_with_halo_at_40(tab: BrowserTab) {
+  feed_halo(tab, 41)
   while levels(tab)[0] > 40 { wait(200ms) }
   tab.click("Pause")
   expect levels(tab) == [40, 0, 0, 0]

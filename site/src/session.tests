@@ -59,6 +59,29 @@ test "an address with a bad number does the same, and says so" {
   expect tab.texts(css("#show")) == ["Show {last}"] and tab.address() == "/?show={last}"
 }
 
+test "a number in the address may have leading zeros, which are dropped" {
+  tab = open_tab("/?show=007")
+  expect tab.texts(css("#show")) == ["Show 7"] and tab.address() == "/?show=7"
+}
+
+test "the news of a bad number is gone once another show has been opened" {
+  tab = open_tab("/?show=wasp")
+  expect advice(tab) == "There's no such show."
+  for number in ["5", "1"] {
+    go_to_show(tab, number)
+    expect tab.texts(css("#show")) == ["Show {number}"]
+    expect advice(tab) == "One flea. One enormous gong."
+  }
+}
+
+test "taking up another tab's game keeps the chosen prize, and the words before Play" {
+  tab = open_tab("/?show=wasp")
+  tab.click("Go for the moon")
+  tab.store(:local, "game", `{"progress":{"collected":["key"],"seconds":58}}`)
+  expect standing(tab) == "Show 1, 0:58, 1 of 7 prizes"
+  expect tab.texts(css("#next")) == ["Next: Moon"] and advice(tab) == "There's no such show."
+}
+
 test "if the last show played can't be read, it's show 1" {
   tab = open_with_storage([("last_played", each("1000", "wasp"))])
   expect tab.texts(css("#show")) == ["Show 1"]

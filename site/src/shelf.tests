@@ -1,5 +1,5 @@
 import test_tabs { BrowserTab, becomes_true, css, open_tab, role, wait }
-import ./page_helpers { advice, is_rising, levels, place_of, shatter_glass, start_game }
+import ./page_helpers { advice, feed_halo, is_rising, levels, place_of, shatter_glass, start_game }
 
 with test_tabs
 
@@ -28,6 +28,23 @@ test "the right mixture frees a prize, and touching it collects it once" {
   expect tab.texts(css("#count, #next")) == ["1 of 7 prizes", "Next: Cherries"]
   expect tab.is_disabled("Sugar cube, collected") and tab.count(css(".prize-ring")) == 0
   expect tab.count(css(".free")) == 0 and tab.count(css(".bars")) == 6
+}
+
+test "a prize that isn't chosen is freed and collected too, and the choice stands" {
+  set_time_limit(2m)
+  tab = start_game()
+  tab.click("Go for the crown")
+  feed_halo(tab, 45)
+  wait(1s)
+  expect tab.count(css(".glass")) == 6 and tab.texts(css(".shelf > :first-child")) == ["Free"]
+  expect advice(tab) == "Feed Seesaw"
+
+  expect becomes_true(8s, () => not is_rising(tab))
+  expect becomes_true(8s, () => is_rising(tab))
+  cube = place_of(tab, "[data-prize=sugar]")
+  tab.point_at(css("#scene"), cube.x, cube.y)
+  wait(4s)
+  expect tab.texts(css("#count, #next")) == ["1 of 7 prizes", "Next: Crown"]
 }
 
 test "choosing another prize changes what the meters and the coach ask for" {

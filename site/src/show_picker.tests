@@ -56,6 +56,24 @@ test "a bad number is refused, and neither it nor the show that's on changes any
   expect (standing(tab), place_of(tab, "#flea"), tab.address()) == before
 }
 
+test "a typed number may have spaces around it and leading zeros, but no sign" {
+  tab = open_tab("/")
+  go_to_show(tab, " 042 ")
+  expect tab.texts(css("#show")) == ["Show 42"]
+  go_to_show(tab, "+5")
+  expect tab.texts(css("#show")) == ["Show 42"] and tab.count(role(:alert)) == 1
+}
+
+test "the clock and the list go on counting minutes past an hour" {
+  tab = open_with_storage([("game", `{"progress":{"seconds":3599},"best_seconds":4000}`)])
+  expect tab.texts(role(:timer)) == ["59:59"]
+  tab.click("Play")
+  wait(1200ms)
+  expect tab.texts(role(:timer)) == ["60:00"]
+  tab.click("Shows")
+  expect listed_shows(tab) == ["Show 1 0 of 7 66:40"]
+}
+
 test "Shows pauses the game, and closing it leaves the game paused" {
   tab = start_game()
   dive(tab)

@@ -1,5 +1,5 @@
-import test_tabs { BrowserTab, css, wait }
-import ./page_helpers { dive, levels, start_game }
+import test_tabs { BrowserTab, css, open_tab, wait }
+import ./page_helpers { advice, dive, levels, start_game }
 import ./tones { Tone }
 
 type FakeSpeaker {}
@@ -49,6 +49,18 @@ test "turning the sound off hushes it, and is remembered" {
   expect Speaker.play.calls.size == plays
   tab.click("Sound")
   expect Speaker.play.calls.size > plays and last_heard() == levels(tab)
+}
+
+test "turning the sound off in a tab on another show silences this one too" {
+  tab = start_game()
+  dive(tab)
+  expect last_heard() == [14, 0, 0, 0]
+  open_tab("/?show=2").click("Sound")
+  expect tab.attribute("Sound", "aria-pressed") == "false"
+
+  plays = Speaker.play.calls.size
+  wait(1s)
+  expect advice(tab) == "Feed Halo" and levels(tab)[0] > 0 and Speaker.play.calls.size == plays
 }
 
 test "a hidden tab falls silent" {

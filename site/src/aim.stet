@@ -8,12 +8,14 @@ import ./patterns { Pattern }
 import ./spot { Spot }
 import ./tag_row
 
+// This is the query of the Phone layout, and has to match the one in layouts.css.
+const phone_layout = "(max-width: 600px), (max-height: 500px)"
+
 var tag_scale = 1.0
 
 task fit_tags_to_window {
   loop {
-    is_small = Window.matches_media("(max-width: 600px), (max-height: 500px)")
-    @tag_scale = if is_small { tag_row.small_screen_scale } else { 1.0 }
+    @tag_scale = if Window.matches_media(phone_layout) { tag_row.phone_scale } else { 1.0 }
     await Window.wait_for(["resize"])
   }
 }

@@ -58,13 +58,3 @@ test "the flash of a landing rides the metal with her shadow" {
 
   expect lowest > 612.0
 }
-
-test "the tags are larger in a small window, and follow its size" {
-  tab = start_game()
-  for (width, height, scale) in [(390, 800, 1.7), (1280, 800, 1.0), (740, 360, 1.7)] {
-    tab.resize(width, height)
-    wait(100ms)
-    unit = tab.bounding_box(css("#scene")).width / 1000.0
-    expect (tab.bounding_box(css(".tag")).width / unit).is_near(56.0 * scale, 0.1)
-  }
-}

@@ -1,3 +1,5 @@
+/* layouts.css changes these for smaller windows. */
+
 #advice {
   position: absolute;
   inset: 0 0 auto;
@@ -11,9 +13,3 @@
 
 h2 { font-size: clamp(1.2rem, 4vmin, 2.2rem) }
 p { margin: 0.15rem 0 0; color: #f4e3d0; font-size: clamp(0.8rem, 2vmin, 1.1rem) }
-
-@media (max-width: 552px) and (max-height: 519px), (max-height: 279px) {
-  #advice { padding: 0.3rem 0.3rem 1rem }
-  h2 { font-size: 1rem; line-height: 1.15 }
-  p { font-size: 0.75rem; line-height: 1.2 }
-}

@@ -3,6 +3,7 @@
 import ./prizes { Prize }
 import ./spot { Spot }
 
+// page.css's --stage-shape follows these, and its --gong-center follows `center`.
 pub const width = 1000.0
 pub const height = 860.0
 

@@ -1,4 +1,7 @@
-div { display: flex; gap: 0.5rem }
+/* layouts.css changes these for smaller windows. Its --controls-height has to follow any change in
+   these buttons' height. */
+
+#dive-row { display: flex; gap: 0.5rem }
 
 #dive {
   display: none;
@@ -21,10 +24,4 @@ button { user-select: none; -webkit-user-select: none }
 @media (pointer: coarse), (any-pointer: coarse) {
   #dive { display: block }
   #take-back { flex-direction: column; gap: 0.2rem; height: auto; border-radius: 1.2rem }
-}
-
-@media (max-width: 552px) and (max-height: 519px), (max-height: 279px) {
-  div { gap: 0.3rem }
-  #dive { height: 2.9rem; padding: 0; font-size: 0.95rem; line-height: 1.1; white-space: normal }
-  #take-back { padding-block: 0; padding-inline: 0.3rem; font-size: 0.7rem }
 }

@@ -4,7 +4,7 @@ import ./input
 import ./session
 
 pub view DiveButtons() {
-  <div>
+  <div id="dive-row">
     <DiveButton/>
     <TakeBackButton/>
   </div>

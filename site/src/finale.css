@@ -1,8 +1,11 @@
+/* layouts.css changes these for smaller windows. */
+
 section {
   position: absolute;
 
-  /* It ends above Resume. Over a small stage, the row of prizes shrinks to make room. */
-  inset: max(15%, 4.2rem) 0 calc(29% + 1.8rem);
+  /* It ends above Resume, which is on the gong's center. Over a small stage, the row of prizes
+     shrinks to make room. */
+  inset: max(15%, 4.2rem) 0 calc(100% - var(--gong-center) + 1.8rem);
   display: grid;
   grid-template: minmax(0, max-content) auto auto / minmax(0, 1fr);
   align-content: start;
@@ -20,21 +23,6 @@ p { margin: 0; color: #fff3e0; font: clamp(0.95rem, 3vmin, 1.6rem) var(--font-he
 .choices button { padding-inline: 4vmin; pointer-events: auto }
 
 .bob { animation: bob 0.7s ease-in-out infinite alternate }
-
-/* Over the smallest stages, the buttons stay in one row, and it begins under a smaller banner. */
-@media (max-width: 552px) and (max-height: 519px), (max-height: 279px) {
-  section { top: 4rem; gap: 0.2rem; padding-inline: 0.2rem }
-  p { font-size: 0.8rem; line-height: 1.15; text-align: center; text-wrap: balance }
-  .choices { flex-wrap: nowrap }
-  .choices button {
-    flex: 0 1 auto;
-    min-height: 2.75rem;
-    padding: 0 1.6vw;
-    font-size: 0.85rem;
-    line-height: 1.1;
-    white-space: normal;
-  }
-}
 
 @keyframes appear {
   from { visibility: hidden; opacity: 0 }

@@ -1,6 +1,6 @@
 // What's in view, and what covers what, in windows of each size.
 import test_tabs { BoundingBox, BrowserTab, css, wait }
-import ./page_helpers { advice, levels, open_window, start_on_phone, won_save }
+import ./page_helpers { advice, levels, open_window, start_game, start_on_phone, won_save }
 
 with test_tabs
 
@@ -87,7 +87,26 @@ test "the news that the browser can't save is clear of the dive button" {
   expect not tab.bounding_box(css(".toast")).overlaps(tab.bounding_box("Hold to dive"))
 }
 
-// These have the sizes of phones and tablets, and both sides of each limit in the style sheets.
+// The Phone layout is the one that puts the panel's header after the meters.
+test "the tags are larger just when the window has the Phone layout, and follow its size" {
+  tab = start_game()
+  phones = [(390, 800), (740, 360), (600, 800), (1280, 500)]
+  others = [(1280, 800), (601, 800), (1280, 501), (601, 501)]
+  for i, phone in phones {
+    for (width, height) in [phone, others[i]] {
+      tab.resize(width, height)
+      wait(100ms)
+      is_phone = tab.bounding_box(css("aside > header")).y > tab.bounding_box(css("#meters")).y
+      expect is_phone == ((width, height) == phone)
+
+      unit = tab.bounding_box(css("#scene")).width / 1000.0
+      scale = if is_phone { 1.7 } else { 1.0 }
+      expect (tab.bounding_box(css(".tag")).width / unit).is_near(56.0 * scale, 0.1)
+    }
+  }
+}
+
+// These have the sizes of phones and tablets, and both sides of each limit in layouts.css.
 const widths = [320, 360, 375, 390, 430, 480, 552, 553, 568, 600, 601, 740, 768, 1024]
 
 const heights = [
@@ -125,6 +144,9 @@ test "any touch screen shows the whole of the coach's longest advice" {
 
 fn is_playable(tab: BrowserTab, view_box: BoundingBox) -> Bool {
   [stage, dive, take_back] = tab.bounding_boxes(css("#scene, #dive, #take-back")) else return false
+
+  // Every window has to give the stage 160 pixels. One that's 500 or more either way, as a whole
+  // phone's screen is, has room for more, so it's held to 200.
   least_stage = if max(view_box.width, view_box.height) < 500.0 { 160.0 } else { 200.0 }
   shows_controls(tab, view_box)
     and take_back.y == dive.y

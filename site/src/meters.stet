@@ -5,7 +5,7 @@ import ./mixtures { Band, Mixture }
 import ./patterns { Pattern }
 
 pub view Meters(show_number: Int, gong: Gong, goal: Mixture?) {
-  <section aria-label="The gong's patterns">
+  <section id="meters" aria-label="The gong's patterns">
     // A phone has the page's header out of sight, so the show is named here.
     <div class="heading">
       <h2 id="voice">{gong.voice()}</h2>

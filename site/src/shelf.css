@@ -1,3 +1,5 @@
+/* layouts.css changes these for smaller windows. */
+
 p { display: flex; justify-content: space-between; margin: 0 0 0.5rem }
 #next { color: var(--gold) }
 
@@ -15,11 +17,6 @@ button:disabled { border: 1.5px solid transparent; background: #ffd58338; opacit
 .bars { border-bottom: 1px solid #ffffff50 }
 .leeway { opacity: 0.3 }
 .free { color: var(--gold); font-size: 0.7rem; font-weight: 700; line-height: 1.5rem; text-align: center }
-
-@media (max-width: 552px) and (max-height: 519px) {
-  p { flex-wrap: wrap; column-gap: 0.5rem; font-size: 0.8rem }
-  .shelf { grid-template-columns: repeat(auto-fit, minmax(2.1rem, 1fr)) }
-}
 
 @media (forced-colors: active) {
   .least { stroke: currentColor; vector-effect: non-scaling-stroke }

@@ -8,7 +8,7 @@ import ./session
 import ./trinkets { Trinket }
 
 pub view Shelf() {
-  <section aria-label="Prizes">
+  <section id="prizes" aria-label="Prizes">
     <p>
       <strong id="count">"{session.game.prize_count()} of {Prize.all.size} prizes"</strong>
       if session.goal is some(goal) { <span id="next">"Next: {goal.title}"</span> }

@@ -7,4 +7,4 @@ svg { position: relative; display: block; width: 100%; overflow: visible; touch-
 svg :global(*) { pointer-events: none }
 
 /* The button is on the gong's center, which leaves the mouse just where the first dive should be. */
-.stage > :global(button) { position: absolute; top: 71%; left: 50%; translate: -50% -50% }
+.stage > :global(button) { position: absolute; top: var(--gong-center); left: 50%; translate: -50% -50% }

@@ -9,7 +9,7 @@ const outline = 1.5
 const height = 42.0
 
 // A phone draws the picture small, so its tags are this much larger.
-pub const small_screen_scale = 1.7
+pub const phone_scale = 1.7
 
 // From the middle of her shadow, the row is usually this far, and never nearer than the least.
 const usual_gap = 30.0

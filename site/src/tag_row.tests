@@ -8,7 +8,7 @@ import ./patterns { Pattern }
 // runs from 1.5 above its place to 41.5 below, and her shadow is 36 by 16.
 fn expect_clear_and_in_view(gong: Gong, spot: Spot) {
   shadow = on_metal(gong, spot)
-  for scale in [1.0, small_screen_scale] {
+  for scale in [1.0, phone_scale] {
     for count in 1..=4 {
       at = place(gong, spot, count, scale)
       (left, right) = (at.x - 30.0 * F64(count) * scale, at.x + 30.0 * F64(count) * scale)
@@ -57,7 +57,7 @@ test "the tags hold still, 30 under the lowest that her shadow sinks" {
 test "at the front edge, the tags only go beside her shadow when there's no room under it" {
   (loud, front) = (gong_at([70, 70, 70, 70]), Spot { y: 0.94 })
   expect is_placed_at(place(loud, front, 2, 1.0), 500.0, 818.0)
-  expect is_placed_at(place(Gong {}, front, 2, small_screen_scale), 500.0, 788.6)
-  expect is_placed_at(place(loud, front, 2, small_screen_scale), 632.0, 788.6)
-  expect is_placed_at(place(loud, Spot { x: 0.25, y: 0.9 }, 4, small_screen_scale), 376.0, 788.6)
+  expect is_placed_at(place(Gong {}, front, 2, phone_scale), 500.0, 788.6)
+  expect is_placed_at(place(loud, front, 2, phone_scale), 632.0, 788.6)
+  expect is_placed_at(place(loud, Spot { x: 0.25, y: 0.9 }, 4, phone_scale), 376.0, 788.6)
 }

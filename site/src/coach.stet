@@ -12,14 +12,14 @@ pub type Advice =
   | feed(Pattern)
   | damp(Pattern)
   | hold
-  | get_louder
-  | grab(prize: Prize, from: Spot)
+  | get_louder(cross: Spot)
+  | grab(prize: Prize, cross: Spot)
   | play_on
 
 pub fn advise(game: Game, prize: Prize) -> Advice {
   match game.stage(prize) {
     :in_glass(_) => advise_mixture(game.gong, game.show.globe(prize).mixture)
-    :bare => advise_grab(game.gong, game.show.globe(prize))
+    :bare => advise_bounce(game.gong, game.show.globe(prize))
     :collected => :play_on
   }
 }
@@ -36,17 +36,45 @@ fn distance_from_band(gong: Gong, mixture: Mixture, pattern: Pattern) -> F64 {
   max(F64(band.low) - level, level - F64(band.high))
 }
 
-fn advise_grab(gong: Gong, globe: Globe) -> Advice {
-  // Of the four spots that swing alike, the nearest is in the prize's own quarter.
-  ring = globe.spot
-  spots = lively_candidates
-    .map(spot => Spot { x: spot.x.copysign(ring.x), y: spot.y.copysign(ring.y) })
-    .filter(spot => can_reach(globe, spot, throw_height(gong, spot)))
-
-  // Fading doesn't change which is liveliest, so the cross holds still. The nearer wins a tie.
-  cross = spots.max_by(spot => gong.swing_at(spot) - 1e-12 * spot.distance_to(ring))
-  if cross is some(spot) { :grab(globe.prize, spot) } else { :get_louder }
+fn advise_bounce(gong: Gong, globe: Globe) -> Advice {
+  if spot_to_grab_from(gong, globe) is some(cross) {
+    :grab(globe.prize, cross)
+  } else {
+    :get_louder(liveliest_spot(gong))
+  }
 }
+
+// Halo is liveliest at the center, and the other patterns at the rim. She can't be steered past
+// 0.94, so this leaves her room to land on either side of a cross.
+const rim_cross_radius = 0.88
+
+// Steps of 15 degrees meet every crest: Seesaw's at 0, Clover's at 45, and Star's at 30 and 90.
+const steps_in_circle = 24
+
+// The spots where a bounce may be advised. The four quarters of the gong swing alike, so these are
+// all in the front right one.
+const bounce_spots: List<Spot> = [Spot {}] + List.filled_by(
+  steps_in_circle / 4 + 1,
+  step => Spot.polar(rim_cross_radius, F64(step) * tau / F64(steps_in_circle)),
+)
+
+pub fn liveliest_spot(gong: Gong) -> Spot {
+  bounce_spots.max_by(spot => gong.swing_at(spot)) else panic("there are spots")
+}
+
+// The liveliest spot in the prize's own quarter from which a bounce would reach it. Fading doesn't
+// change which is liveliest, so the cross holds still.
+fn spot_to_grab_from(gong: Gong, globe: Globe) -> Spot? {
+  bounce_spots
+    .map(spot => Spot { x: spot.x.copysign(globe.spot.x), y: spot.y.copysign(globe.spot.y) })
+    .filter(spot => can_reach(globe, spot, throw_height(gong, spot)))
+    .max_by(spot => gong.swing_at(spot) - handicap(spot, globe))
+}
+
+// Star's two crests are equally lively but for rounding, which would move the cross between them as
+// the gong fades. This gives such a tie to the one that's nearer the prize. It's larger than the
+// rounding, and far smaller than any swing that could be seen.
+fn handicap(spot: Spot, globe: Globe) -> F64 { 1e-12 * spot.distance_to(globe.spot) }
 
 // With the distance at which she touches a prize, this allows for a player who's a moment late or
 // a little off the cross, and for a landing that damps the gong.
@@ -66,11 +94,10 @@ pub fn Advice.pattern(self) -> Pattern? {
 }
 
 // The spots to mark on the gong.
-pub fn Advice.marks(self, gong: Gong) -> List<Spot> {
+pub fn Advice.marks(self) -> List<Spot> {
   match self {
     :feed(pattern) | :damp(pattern) => purest_spots(pattern)
-    :get_louder => [liveliest_spot(gong)]
-    :grab(_, from) => [from]
+    :get_louder(cross) | :grab(_, cross) => [cross]
     :hold | :play_on => []
   }
 }
@@ -90,20 +117,12 @@ fn on_halo_ring(degrees: [F64]) -> List<Spot> {
   degrees.map(angle => Spot.polar(halo_radius, angle.to_radians()))
 }
 
-// The four quarters of the gong swing alike, so one is enough to search.
-const lively_candidates: List<Spot> =
-  [Spot {}] + List.filled_by(7, i => Spot.polar(0.88, F64(i) * tau / 24.0))
-
-pub fn liveliest_spot(gong: Gong) -> Spot {
-  lively_candidates.max_by(spot => gong.swing_at(spot)) else panic("there are candidates")
-}
-
 pub fn Advice.headline(self) -> Text {
   match self {
     :feed(pattern) => "Feed {pattern.title}"
     :damp(pattern) => "Hush {pattern.title}"
     :hold => "The glass is ringing!"
-    :get_louder => "Louder!"
+    :get_louder(_) => "Louder!"
     :grab(prize, _) => "Grab the {prize.title.lower_ascii()}"
     :play_on => "Bravo!"
   }
@@ -116,7 +135,7 @@ pub fn Advice.detail(self) -> Text {
     :damp(pattern) =>
       "Steer over a cross, and dive as the metal rises: {pattern.title}'s tag shows ▼."
     :hold => "Hold that mixture for a moment."
-    :get_louder => "The gong can't throw her that high yet. Feed any pattern."
+    :get_louder(_) => "The gong can't throw her that high yet. Feed any pattern."
     :grab(_, _) => "Bounce on the cross, then steer to the ring under the prize."
     :play_on => "The gong is yours. Play it for as long as you like."
   }

@@ -48,22 +48,22 @@ test "a bounce on the cross gets her to the prize by keys" {
   (show, gong) = (Show(number), gong_at(levels, phase: each(0.0, 1.6, 3.1, 4.7)))
   advice = advise(with_prizes_free(show, gong), prize)
   expect advice.headline() == "Grab the {prize.title.lower_ascii()}"
-  expect not advice.marks(gong).is_empty()
-  for cross in advice.marks(gong) { expect Player {}.takes_from(cross, show, gong, prize) }
+  expect not advice.marks().is_empty()
+  for cross in advice.marks() { expect Player {}.takes_from(cross, show, gong, prize) }
 }
 
 test "as Seesaw fades, Grab by show 96's sugar cube turns to Louder on the other side" {
   (level, headline, across) = each((40, "Grab the sugar cube", 112.8), (30, "Louder!", 887.2))
   gong = gong_at([0, level])
   advice = advise(with_prizes_free(Show(96), gong), :sugar)
-  [cross] = advice.marks(gong) else panic("there's one cross")
+  [cross] = advice.marks() else panic("there's one cross")
   expect advice.headline() == headline and camera.project(cross).x.is_near(across, 0.01)
 }
 
 test "with Halo alone, the cross for show 1's sugar cube is at the center" {
   gong = gong_at([each(35, 43, 70, 100)])
   advice = advise(with_prizes_free(Show(1), gong), :sugar)
-  expect advice.headline() == "Grab the sugar cube" and advice.marks(gong) == [Spot {}]
+  expect advice.headline() == "Grab the sugar cube" and advice.marks() == [Spot {}]
 }
 
 // Lets the gong fade, and tries each cross until the coach stops saying "Grab". The player is a
@@ -71,9 +71,9 @@ test "with Halo alone, the cross for show 1's sugar cube is at the center" {
 fn expect_grab_to_work(show: Show, take gong: Gong, prize: Prize, miss: Spot) {
   loop {
     advice = advise(with_prizes_free(show, gong), prize)
-    if advice == :get_louder { return }
-    expect not advice.marks(gong).is_empty()
-    for cross in advice.marks(gong) {
+    if advice is :get_louder(_) { return }
+    expect not advice.marks().is_empty()
+    for cross in advice.marks() {
       for uses_keys in [true, false] {
         player = Player { uses_keys, ticks_late: ticks_per_second / 4 }
         expect player.takes_from(cross + miss, show, gong, prize)
@@ -120,7 +120,7 @@ test "the coach doesn't say Louder when a bounce would easily do" (
   (show, gong, spot) = (Show(number), start.gong(), at.spot() * 0.88)
   for prize in Prize.all {
     if is_easy_from(spot, show, gong, prize) {
-      expect advise(with_prizes_free(show, gong), prize) != :get_louder
+      expect advise(with_prizes_free(show, gong), prize) is not :get_louder(_)
     }
   }
 }

@@ -16,7 +16,7 @@ pub fn follow(advice: Advice, game: Game, prize: Prize) -> Controls {
     return Controls { steering: :toward(game.show.globe(prize).spot) }
   }
 
-  marks = advice.marks(game.gong)
+  marks = advice.marks()
   mark = marks.min_by(spot => spot.distance_to(flea.spot)) else return Controls {}
   forecast = game.forecast()
   gain = match advice {

@@ -13,7 +13,7 @@ fn play_as_recorded(game: Game, prize: Prize) -> Controls {
   if game.stage(prize) != :bare { return obey(game, prize) }
   spot = liveliest_spot(game.gong)
   is_too_quiet = throw_height(game.gong, spot) < prize.height
-  follow(if is_too_quiet { :get_louder } else { :grab(prize, spot) }, game, prize)
+  follow(if is_too_quiet { :get_louder(spot) } else { :grab(prize, spot) }, game, prize)
 }
 
 fn ending_of(number: ShowNumber) -> Text {

@@ -35,7 +35,7 @@ pub view Stage(game: Game, goal: Prize?, advice: Advice, shows_aids: Bool, child
       <Engraving gong={game.gong}/>
       <Ropes gong={game.gong}/>
       if shows_aids {
-        <Marks gong={game.gong} spots={advice.marks(game.gong)} pattern={advice.pattern()}/>
+        <Marks gong={game.gong} spots={advice.marks()} pattern={advice.pattern()}/>
       }
       for prize in Prize.all {
         globe = game.show.globe(prize)

@@ -43,61 +43,72 @@ fn read(number: ShowNumber) -> Entry {
   Entry { text, saved: json.try_decode<Saved>(text) }
 }
 
+// It's none for a show that hasn't been begun.
+pub fn of(number: ShowNumber) -> Saved? { @entries[number - 1].saved }
+
+// Whether another tab has saved this show since this one last looked.
+pub fn is_behind(number: ShowNumber) -> Bool {
+  Storage.get(:local, key_of(number)) != @entries[number - 1].text
+}
+
+// An entry that isn't behind is left alone, since it may have progress that the browser refused.
+pub fn catch_up(number: ShowNumber) {
+  if is_behind(number) { @entries[number - 1] = read(number) }
+}
+
+pub fn keep(game: Game) {
+  number = game.show.number
+  saved = save_for(game, of(number)?.best_seconds)
+  text = json.encode(saved)
+  is_stored = write(number, text)
+
+  @entries[number - 1].saved = saved
+  if is_stored { @entries[number - 1].text = text }
+  warn_of_new_failure(is_stored)
+  note_played(number)
+}
+
+// After a win, the next visit to that show begins a new game.
+fn save_for(game: Game, best_seconds: u32?) -> Saved {
+  progress = game.progress()
+  if not game.is_won() { return Saved { progress, best_seconds } }
+  Saved { best_seconds: min(progress.seconds, best_seconds else progress.seconds) }
+}
+
+// Returns whether the browser took it.
+fn write(number: ShowNumber, text: Str) -> Bool {
+  claim before Storage.set(_, key, _) {
+    key == key_of(number) or key == unread_key_of(number) or key == replaced_key_of(number)
+  }
+
+  if @entries[number - 1].text is some(earlier) { copy_aside_if_unknown(number, earlier) }
+  Storage.set(:local, key_of(number), text)
+}
+
+// A save that can't be read, or not all of it, may be a later version's. If there's no room for a
+// copy, today's progress comes first.
+fn copy_aside_if_unknown(number: ShowNumber, text: Str) {
+  if json.try_decode<Saved>(text) is none {
+    _ = Storage.set(:local, unread_key_of(number), text)
+  } else if has_unknown_details(text) {
+    _ = Storage.set(:local, replaced_key_of(number), text)
+  }
+}
+
 fn has_unknown_details(text: Str) -> Bool {
   _ = json.decode_saved<Saved>(text) catch _ { return true }
   false
 }
 
-// It's none for a show that hasn't been begun.
-pub fn of(number: ShowNumber) -> Saved? { @entries[number - 1].saved }
-
-// Returns whether another tab has saved this show since this one last looked.
-pub fn read_again(number: ShowNumber) -> Bool {
-  if Storage.get(:local, key_of(number)) == @entries[number - 1].text { return false }
-  @entries[number - 1] = read(number)
-  true
-}
-
-// After a win, the next visit to that show begins a new game.
-pub fn keep(game: Game) {
-  (number, progress) = (game.show.number, game.progress())
-  best_seconds = of(number)?.best_seconds
-  write(
-    number,
-    if game.is_won() {
-      Saved { best_seconds: min(progress.seconds, best_seconds else progress.seconds) }
-    } else {
-      Saved { progress, best_seconds }
-    },
-  )
-
-  note_played(number)
-}
-
-fn note_played(number: ShowNumber) { @last_played_slot.set(number) }
-
-fn write(number: ShowNumber, saved: Saved) {
-  claim before Storage.set(_, key, _) {
-    key == key_of(number) or key == unread_key_of(number) or key == replaced_key_of(number)
-  }
-
-  // A save that can't be read, or not all of it, may be a later version's, so it's put aside.
-  if @entries[number - 1].text is some(earlier) {
-    if json.try_decode<Saved>(earlier) is none {
-      _ = Storage.set(:local, unread_key_of(number), earlier)
-    } else if has_unknown_details(earlier) {
-      _ = Storage.set(:local, replaced_key_of(number), earlier)
-    }
-  }
-
-  text = json.encode(saved)
-  is_stored = Storage.set(:local, key_of(number), text)
-  @entries[number - 1].saved = saved
-  if is_stored {
-    @entries[number - 1].text = text
-  } else if not @is_failing {
+// The game is saved every second, so the player is only told of the first failure in a row.
+fn warn_of_new_failure(is_stored: Bool) {
+  if not is_stored and not @is_failing {
     toasts.show("Your changes couldn't be saved on this device.", kind: :error)
   }
 
   @is_failing = not is_stored
 }
+
+// This is a function so that app.stet's claim on who writes to storage can excuse just this line,
+// and not all of `keep`.
+fn note_played(number: ShowNumber) { @last_played_slot.set(number) }

@@ -51,7 +51,7 @@ fn saved_game(number: ShowNumber) -> Game {
 // Opens another show, as a reload would.
 pub fn open(number: ShowNumber) {
   if number == @show_number { return }
-  _ = saved.read_again(number)
+  saved.catch_up(number)
   @game = saved_game(number)
   @chosen = :sugar
   @phase = :welcome
@@ -112,25 +112,25 @@ task save {
   restart on @progress
 
   // A tab that was frozen may not have heard of another's save.
-  if not catch_up(@show_number) { saved.keep(@game) }
+  if saved.is_behind(@show_number) { take_up_save(@show_number) } else { saved.keep(@game) }
 }
 
 live other_tabs = storage.watch(saved.key_prefix, on.outside_change: follow_other_tabs())
 
 fn follow_other_tabs() {
-  for number in 1..=last_show { _ = catch_up(number) }
+  for number in 1..=last_show {
+    if saved.is_behind(number) { take_up_save(number) }
+  }
 }
 
 // Tabs on the same show have the same game. One that fell behind would save over the prizes won
-// since. Returns whether another tab had saved this show.
-fn catch_up(number: ShowNumber) -> Bool {
-  if not saved.read_again(number) { return false }
+// since.
+fn take_up_save(number: ShowNumber) {
+  saved.catch_up(number)
   if number == @show_number {
     pause()
     @game = saved_game(number)
   }
-
-  true
 }
 
 // A key that's let go in another window is never reported, so leaving this one pauses the game and

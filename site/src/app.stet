@@ -4,6 +4,7 @@ import ./banner { Banner }
 import ./clock
 import ./dive_button { DiveButtons }
 import ./finale { Finale }
+import ./goal
 import ./help { Help }
 import ./input
 import ./lights { Lights }
@@ -16,6 +17,10 @@ import ./speaker { Speaker, WebAudio }
 import ./stage { Stage }
 import ./tones { tones_of }
 import ./toolbar { Toolbar }
+
+// Nothing calls these. Importing them starts their tasks.
+import ./autosave
+import ./frame_loop
 
 with Speaker = WebAudio {}
 
@@ -55,11 +60,7 @@ view Page() {
         <h1>"Flea on a Gong"</h1>
         <span role="timer" class="muted number">{clock.format(session.game.seconds())}</span>
       </header>
-      <Meters
-        show_number={session.show_number}
-        gong={session.game.gong}
-        goal={session.wanted_mixture}
-      />
+      <Meters show_number={session.show_number} gong={session.game.gong} goal={goal.mixture}/>
       <DiveButtons/>
       <Shelf/>
       <Toolbar/>
@@ -74,8 +75,8 @@ view Theater() {
     <Lights gong={session.game.gong}/>
     <Stage
       game={session.game}
-      goal={session.goal}
-      advice={session.advice}
+      goal={goal.prize}
+      advice={goal.advice}
       shows_aids={session.phase == :playing}
     >
       if session.phase != :playing {

@@ -5,6 +5,7 @@ import ./page_helpers {
   advice, collect_prize, confirm_start_over, go_to_show, levels, open_with_storage,
   pause_with_halo_at_40, place_of, standing, start_game, won_save,
 }
+import ./prizes { Prize }
 
 with test_tabs
 

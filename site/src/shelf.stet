@@ -1,6 +1,7 @@
 // The prizes that have been won, what the others need, and buttons to choose which to go for next.
 import widgets/tooltips
 import ./colors { color_of }
+import ./goal
 import ./mixtures { Mixture }
 import ./patterns { Pattern }
 import ./prizes { Globe, Prize }
@@ -11,7 +12,7 @@ pub view Shelf() {
   <section id="prizes" aria-label="Prizes">
     <p>
       <strong id="count">"{session.game.prize_count()} of {Prize.all.size} prizes"</strong>
-      if session.goal is some(goal) { <span id="next">"Next: {goal.title}"</span> }
+      if goal.prize is some(next) { <span id="next">"Next: {next.title}"</span> }
     </p>
     <div class="shelf">
       for prize in Prize.all {
@@ -37,9 +38,9 @@ view Place(globe: Globe, is_free: Bool, is_won: Bool) {
     }
     aria-description={if not is_won { need }}
     data-tip={if is_won { "{prize.title}" } else { "{prize.title}: {need}" }}
-    aria-pressed={prize == session.goal}
+    aria-pressed={prize == goal.prize}
     disabled={is_won}
-    on.click={session.choose(prize)}
+    on.click={goal.choose(prize)}
   >
     <svg class="trinket" viewBox="-26 -26 52 52" aria-hidden="true"><Trinket prize={prize}/></svg>
     if not is_won {

@@ -26,6 +26,13 @@ pub fn start_game(address: Str = "/") -> BrowserTab {
   tab
 }
 
+// Presses Play in a browser that has this save of show 1.
+pub fn resume(saved_text: Str) -> BrowserTab {
+  tab = open_with_storage([("game", saved_text)])
+  tab.click("Play")
+  tab
+}
+
 pub fn open_window(width: Int, height: Int, has_touch: Bool, address: Str = "/") -> BrowserTab {
   tab = open_blank_tab()
   if has_touch { tab.add_touch_screen() }
@@ -39,6 +46,14 @@ pub fn start_on_phone(width: Int, height: Int) -> BrowserTab {
   tab = open_window(width, height, true)
   tab.tap("Play")
   tab
+}
+
+// Presses a button that sets the game playing, and pauses after a while.
+pub fn play_for(tab: BrowserTab, button: Str, time: Duration) {
+  tab.set_frame_rate(10)
+  tab.click(button)
+  wait(time)
+  tab.click("Pause")
 }
 
 pub fn go_to_show(tab: BrowserTab, typed: Str) {

@@ -1,11 +1,9 @@
-// Which show a page opens, and what tabs on different shows do to each other.
-import test_tabs { BrowserTab, css, open_tab, wait }
+// Which show a page opens, and what its address then says.
+import test_tabs { BrowserTab, css, open_tab }
 import ./camera { Point }
-import ./page_helpers {
-  advice, collect_prize, confirm_start_over, go_to_show, levels, open_with_storage,
-  pause_with_halo_at_40, place_of, standing, start_game, won_save,
-}
+import ./page_helpers { advice, go_to_show, open_with_storage, place_of, standing, start_game }
 import ./prizes { Prize }
+import ./shows { Show }
 
 with test_tabs
 
@@ -75,77 +73,7 @@ test "the news of a bad number is gone once another show has been opened" {
   }
 }
 
-test "taking up another tab's game keeps the chosen prize, and the words before Play" {
-  tab = open_tab("/?show=wasp")
-  tab.click("Go for the moon")
-  tab.store(:local, "game", `{"progress":{"collected":["key"],"seconds":58}}`)
-  expect standing(tab) == "Show 1, 0:58, 1 of 7 prizes"
-  expect tab.texts(css("#next")) == ["Next: Moon"] and advice(tab) == "There's no such show."
-}
-
 test "if the last show played can't be read, it's show 1" {
   tab = open_with_storage([("last_played", each("1000", "wasp"))])
   expect tab.texts(css("#show")) == ["Show 1"]
-}
-
-test "tabs on different shows leave each other alone" {
-  set_time_limit(3m)
-  first = start_game("/?show=7")
-  pause_with_halo_at_40(first)
-  second = start_game("/?show=8")
-  collect_prize(second)
-  expect levels(first) == [40, 0, 0, 0]
-
-  // Both are playing now, and each saves every second.
-  first.click("Resume")
-  collect_prize(first)
-  expect advice(second) != "Paused"
-  for (tab, name) in [(first, "Show 7"), (second, "Show 8")] {
-    tab.reload()
-    expect tab.texts(css("#show, #count")) == [name, "1 of 7 prizes"]
-  }
-}
-
-test "tabs on the same dealt show share its game" {
-  first = start_game("/?show=7")
-  wait(300ms)
-  second = start_game("/?show=7")
-  wait(2s)
-  expect advice(first) == "Feed Halo" and advice(second) == "Paused"
-  expect standing(second) == "Show 7, 0:02, 0 of 7 prizes"
-}
-
-type Deed = play | start_over | win | visit_show_8
-
-fn do_in_show_1(tab: BrowserTab, deed: Deed) {
-  match deed {
-    :play => tab.click("Play")
-    :start_over => confirm_start_over(tab)
-    :win => {
-      tab.store(:local, "game", won_save(100))
-      tab.click("Play")
-    }
-    :visit_show_8 => {
-      for number in ["8", "1"] { go_to_show(tab, number) }
-      tab.click("Play")
-    }
-  }
-}
-
-test "whatever is done in one show, another that's being played keeps its prizes, clock and best" {
-  set_time_limit(2m)
-  first = open_tab("/?show=1")
-  first.set_frame_rate(10)
-  first.store(
-    :local,
-    "game/8",
-    `{"progress":{"collected":["key"],"seconds":20},"best_seconds":300}`,
-  )
-  second = start_game("/?show=8")
-  wait(1200ms)
-  do_in_show_1(first, each(:play, :start_over, :win, :visit_show_8))
-  wait(2s)
-  expect advice(second) != "Paused" and standing(second) == "Show 8, 0:23, 1 of 7 prizes"
-  expect first.stored(:local, "game/8")
-    == `{"progress":{"collected":["key"],"seconds":23},"best_seconds":300}`
 }

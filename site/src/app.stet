@@ -2,7 +2,7 @@
 import widgets/toasts
 import ./banner { Banner }
 import ./clock
-import ./dive_button { DiveButtons }
+import ./dive_and_take_back { DiveAndTakeBack }
 import ./finale { Finale }
 import ./goal
 import ./help { Help }
@@ -35,14 +35,16 @@ claim before Speaker.play(_) { session.phase == :playing and sound.is_on }
 claim before saved.write(number, _) { number == session.game.show.number }
 claim never uses Storage.set except [saved.write, saved.note_played, sound.toggle]
 
-fn press_key(event: KeyEvent) {
+// The shortcuts go by the letter that's typed, so they match the help on any Latin layout. Any
+// other key may be one to hold.
+fn handle_key_down(event: KeyEvent) {
   if event.ctrl or event.meta or event.alt { return }
   if event.key is "p" | "P" | "Escape" {
     if not event.repeat { toggle_pause() }
   } else if event.key is "b" | "B" {
     if not event.repeat { session.take_back() }
   } else if session.phase == :playing {
-    input.press_key(event)
+    input.hold_key(event)
   }
 }
 
@@ -51,7 +53,7 @@ fn toggle_pause() {
 }
 
 view Page() {
-  <main class="dark" on.keydown={press_key(event)} on.keyup={input.release_key(event)}>
+  <main class="dark" on.keydown={handle_key_down(event)} on.keyup={input.release_key(event)}>
     // Nothing carries over to another show, such as a prize's sparkle or how far the panel
     // scrolled.
     <Theater key={session.show_number}/>
@@ -61,7 +63,7 @@ view Page() {
         <span role="timer" class="muted number">{clock.format(session.game.seconds())}</span>
       </header>
       <Meters show_number={session.show_number} gong={session.game.gong} goal={goal.mixture}/>
-      <DiveButtons/>
+      <DiveAndTakeBack/>
       <Shelf/>
       <Toolbar/>
       <Help/>

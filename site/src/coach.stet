@@ -17,7 +17,7 @@ pub type Advice =
   | play_on
 
 pub fn advise(game: Game, prize: Prize) -> Advice {
-  match game.stage(prize) {
+  match game.state_of(prize) {
     :in_glass(_) => advise_mixture(game.gong, game.show.globe(prize).mixture)
     :bare => advise_bounce(game.gong, game.show.globe(prize))
     :collected => :play_on

@@ -58,12 +58,12 @@ test "every show can be won from silence" {
 
 test "when a freed prize is out of reach, the coach asks for more sound, and any will do" {
   var game = Game(Show(1))
-  while game.stage(:sugar) != :bare { game.step(obey(game, :sugar)) }
+  while game.state_of(:sugar) != :bare { game.step(obey(game, :sugar)) }
   for _ in 0..120 * ticks_per_second { game.step(Controls {}) }
   expect advise(game, :sugar).headline() == "Louder!"
 
   // The cherries' mixture is Seesaw alone, which is no part of the sugar cube's.
-  while game.stage(:cherry) != :bare { game.step(obey(game, :cherry)) }
+  while game.state_of(:cherry) != :bare { game.step(obey(game, :cherry)) }
   while not game.has(:sugar) {
     expect not in_show_1(:sugar).rings_with(game.gong) and game.seconds() < 300
     game.step(obey(game, :sugar))
@@ -79,5 +79,5 @@ test "diving at random doesn't build a roar" {
     for _ in 0..ticks_per_second / 2 { game.step(controls) }
   }
 
-  expect game.stage(:crown) == :in_glass(0)
+  expect game.state_of(:crown) == :in_glass(0)
 }

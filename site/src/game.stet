@@ -3,7 +3,7 @@ import json { Json }
 import ./flea { Controls, Flea, tick, ticks_per_second }
 import ./gong { Gong }
 import ./patterns { Pattern }
-import ./prizes { Prize, Stage }
+import ./prizes { Prize, PrizeState }
 import ./shows { Show }
 import ./spot { Spot }
 
@@ -15,7 +15,7 @@ pub fn Landing.change(self, pattern: Pattern) -> Int {
 }
 
 // How things stood at one moment of a game.
-data Snapshot { gong: Gong, flea: Flea, stages: [Stage; 7] }
+data Snapshot { gong: Gong, flea: Flea, prize_states: [PrizeState; 7] }
 
 // Other files can't write these fields, so only `step` and `take_back` can change a game.
 pub type Game {
@@ -25,7 +25,7 @@ pub type Game {
   pub readonly last_landing: Landing? = none,
   pub readonly landings: Int = 0,
   ticks: Int = 0,
-  stages: [Stage; 7] = [Stage.in_glass(0); 7],
+  prize_states: [PrizeState; 7] = [PrizeState.in_glass(0); 7],
   before_dive: Snapshot? = none,
 }
   // No method, even one that's added later, changes the show.
@@ -59,10 +59,10 @@ pub type Game {
   // No prize was further on before the last dive than it is now, so going back can't free one.
   claim if @before_dive is some(earlier) {
     every prize: Prize {
-      match earlier.stages[Int(prize)] {
+      match earlier.prize_states[Int(prize)] {
         :in_glass(_) => true
-        :bare => @stages[Int(prize)] is not :in_glass(_)
-        :collected => @stages[Int(prize)] is :collected
+        :bare => @prize_states[Int(prize)] is not :in_glass(_)
+        :collected => @prize_states[Int(prize)] is :collected
       }
     }
   }
@@ -78,7 +78,7 @@ spec fn Game.has_landed_dive_since(self, earlier: Game) -> Bool {
 
 pub fn Game.new(show: Show) -> Game {
   claim identical(result.show, show)
-  claim every prize: Prize { result.stage(prize) == :in_glass(0) }
+  claim every prize: Prize { result.state_of(prize) == :in_glass(0) }
   claim result.keeps_her_over_gong() and not result.can_take_back()
 
   Game { show }
@@ -100,31 +100,31 @@ pub fn Game.progress(self) -> Progress {
 pub fn Game.resume(show: Show, progress: Progress) -> Game {
   claim identical(result.show, show)
   claim every prize: Prize {
-    result.stage(prize) == if progress.collected.has(prize) { :collected } else { :in_glass(0) }
+    result.state_of(prize) == if progress.collected.has(prize) { :collected } else { :in_glass(0) }
   }
 
   claim result.keeps_her_over_gong() and not result.can_take_back()
 
   var game = Game { show, ticks: Int(progress.seconds) * ticks_per_second }
   for prize in Prize.all {
-    if progress.collected.has(prize) { game.stages[Int(prize)] = :collected }
+    if progress.collected.has(prize) { game.prize_states[Int(prize)] = :collected }
   }
 
   game
 }
 
-pub fn Game.stage(self, prize: Prize) -> Stage { @stages[Int(prize)] }
+pub fn Game.state_of(self, prize: Prize) -> PrizeState { @prize_states[Int(prize)] }
 
 pub fn Game.has(self, prize: Prize) -> Bool {
-  claim result == (@stages[Int(prize)] is :collected)
+  claim result == (@prize_states[Int(prize)] is :collected)
 
-  @stage(prize) == :collected
+  @state_of(prize) == :collected
 }
 
 pub fn Game.prize_count(self) -> Int { Prize.all.count(prize => @has(prize)) }
 
 pub fn Game.is_won(self) -> Bool {
-  claim result == (every stage in @stages { stage is :collected })
+  claim result == (every state in @prize_states { state is :collected })
 
   Prize.all.all(prize => @has(prize))
 }
@@ -141,24 +141,24 @@ pub fn Game.step(edit self, controls: Controls) {
   // A prize is collected exactly when it's out of its glass and the flea touches it.
   claim every prize: Prize {
     if not old @has(prize) {
-      @has(prize) == (old @stage(prize) == :bare and @show.globe(prize).is_touched_by(@flea))
+      @has(prize) == (old @state_of(prize) == :bare and @show.globe(prize).is_touched_by(@flea))
     }
   }
 
   // Glass only breaks while the gong is sounding its mixture.
   claim every prize: Prize {
-    if old @stage(prize) is :in_glass(_) and @stage(prize) is not :in_glass(_) {
+    if old @state_of(prize) is :in_glass(_) and @state_of(prize) is not :in_glass(_) {
       @show.globe(prize).rings_with(@gong)
     }
   }
 
   // It breaks on the 90th tick in a row of that mixture, which is 0.75 seconds, and isn't mended.
   claim every prize: Prize {
-    match old @stage(prize) {
-      :in_glass(_) if not @show.globe(prize).rings_with(@gong) => @stage(prize) == :in_glass(0)
-      :in_glass(rung) if rung < 89 => @stage(prize) is :in_glass(now) and now == rung + 1
-      :in_glass(_) => @stage(prize) == :bare
-      else => @stage(prize) is not :in_glass(_)
+    match old @state_of(prize) {
+      :in_glass(_) if not @show.globe(prize).rings_with(@gong) => @state_of(prize) == :in_glass(0)
+      :in_glass(rung) if rung < 89 => @state_of(prize) is :in_glass(now) and now == rung + 1
+      :in_glass(_) => @state_of(prize) == :bare
+      else => @state_of(prize) is not :in_glass(_)
     }
   }
 
@@ -190,14 +190,14 @@ pub fn Game.step(edit self, controls: Controls) {
     identical(@before_dive, some(Snapshot {
       gong: old @gong,
       flea: old @flea,
-      stages: old @stages,
+      prize_states: old @prize_states,
     }))
   } else {
     identical(@before_dive, old @before_dive)
   }
 
   if @flea.begins_dive(controls) {
-    @before_dive = Snapshot { gong: @gong, flea: @flea, stages: @stages }
+    @before_dive = Snapshot { gong: @gong, flea: @flea, prize_states: @prize_states }
   }
 
   if not @is_won() { @ticks += 1 }
@@ -207,7 +207,7 @@ pub fn Game.step(edit self, controls: Controls) {
   }
 
   for prize in Prize.all {
-    @stages[Int(prize)] = @stage(prize).next(@show.globe(prize), @gong, @flea)
+    @prize_states[Int(prize)] = @state_of(prize).next(@show.globe(prize), @gong, @flea)
   }
 }
 
@@ -221,7 +221,7 @@ pub fn Game.take_back(edit self) {
     some(kept) => identical(@gong, kept.gong)
       and identical(@flea, kept.flea)
       and every prize: Prize {
-        if not old @has(prize) { @stage(prize) == kept.stages[Int(prize)] }
+        if not old @has(prize) { @state_of(prize) == kept.prize_states[Int(prize)] }
       }
     none => identical(self, old self)
   }
@@ -232,7 +232,7 @@ pub fn Game.take_back(edit self) {
   // It can't cost a prize, win one or break any glass.
   claim every prize: Prize {
     @has(prize) == old @has(prize)
-      and if old @stage(prize) is :in_glass(_) { @stage(prize) is :in_glass(_) }
+      and if old @state_of(prize) is :in_glass(_) { @state_of(prize) is :in_glass(_) }
   }
 
   claim if old @keeps_her_over_gong() { @keeps_her_over_gong() }
@@ -242,7 +242,7 @@ pub fn Game.take_back(edit self) {
   @flea = earlier.flea
   @last_landing = none
   for prize in Prize.all {
-    if not @has(prize) { @stages[Int(prize)] = earlier.stages[Int(prize)] }
+    if not @has(prize) { @prize_states[Int(prize)] = earlier.prize_states[Int(prize)] }
   }
 }
 

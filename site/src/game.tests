@@ -18,7 +18,7 @@ fn played(stretches: [Stretch]) -> Game {
 
 // A game in which every prize is out of its glass.
 pub fn with_prizes_free(show: Show, gong: Gong, flea: Flea = Flea {}) -> Game {
-  Game { show, gong, flea, stages: [Stage.bare; 7] }
+  Game { show, gong, flea, prize_states: [PrizeState.bare; 7] }
 }
 
 test "the forecast is just what a dive then does" (stretches: List<Stretch>) {
@@ -65,14 +65,14 @@ test "a flea who's left alone breaks no glass" {
   var game = Game(Show(1))
   for _ in 0..180 * ticks_per_second { game.step(Controls {}) }
   expect game.seconds() == 180
-  expect Prize.all.all(prize => game.stage(prize) == :in_glass(0))
+  expect Prize.all.all(prize => game.state_of(prize) == :in_glass(0))
 }
 
 test "a prize that's touched for many ticks counts once" {
   var game = Game {
     show: Show(1),
     flea: Flea { spot: in_show_1(:key).spot, height: 0.8 },
-    stages: [Stage.bare; 7],
+    prize_states: [PrizeState.bare; 7],
   }
 
   game.step(Controls {})
@@ -82,7 +82,7 @@ test "a prize that's touched for many ticks counts once" {
 }
 
 test "the clock stops when the game is won" {
-  var game = Game { show: Show(1), stages: [Stage.collected; 7], ticks: 600 }
+  var game = Game { show: Show(1), prize_states: [PrizeState.collected; 7], ticks: 600 }
   for _ in 0..600 { game.step(Controls {}) }
   expect game.is_won() and game.seconds() == 5 and game.landings > 0
 }
@@ -122,8 +122,8 @@ test "taking back agrees with a plain model" (start: AnyGong, turns: List<Turn>)
         wanted = kept.take() else before
         expect game.gong == wanted.gong and game.flea == wanted.flea and game.ticks == before.ticks
         for prize in Prize.all {
-          expect game.stage(prize)
-            == if before.has(prize) { :collected } else { wanted.stage(prize) }
+          expect game.state_of(prize)
+            == if before.has(prize) { :collected } else { wanted.state_of(prize) }
         }
       }
     }
@@ -179,7 +179,7 @@ test "when the key stays down, it's the dive from the top of the last bounce tha
 
 fn ticks_to_free_sugar(edit game: Game) -> Int {
   start = game.ticks
-  while game.stage(:sugar) != :bare { game.step(Controls {}) }
+  while game.state_of(:sugar) != :bare { game.step(Controls {}) }
   game.ticks - start
 }
 
@@ -196,7 +196,7 @@ test "glass that has shattered since is whole, and takes its full time to shatte
     // The tick of the landing was the first of the 90.
     expect levels_of(game.gong) == [50, 0, 0, 0] and ticks_to_free_sugar(edit game) == 89
     game.take_back()
-    expect levels_of(game.gong) == [35, 0, 0, 0] and game.stage(:sugar) == :in_glass(0)
+    expect levels_of(game.gong) == [35, 0, 0, 0] and game.state_of(:sugar) == :in_glass(0)
   }
 }
 
@@ -209,13 +209,13 @@ test "glass that was ringing as the dive began rings on, and a prize that was fr
   expect ticks_to_free_sugar(edit game) == 30
   dive(edit game)
   game.take_back()
-  expect game.stage(:sugar) == :bare
+  expect game.state_of(:sugar) == :bare
 }
 
 test "a prize that was collected since the dive stays collected, and so a win stands" {
-  var stages = [Stage.collected; 7]
-  stages[Int(Prize.sugar)] = each(Stage.bare, Stage.in_glass(0))
-  var game = Game { show: Show(1), gong: gong_at([70, 0, 0, 0], phase: 1.3), stages }
+  var prize_states = [PrizeState.collected; 7]
+  prize_states[Int(Prize.sugar)] = each(PrizeState.bare, PrizeState.in_glass(0))
+  var game = Game { show: Show(1), gong: gong_at([70, 0, 0, 0], phase: 1.3), prize_states }
   dive(edit game)
   drift(edit game, 100)
   drift(edit game, 600, toward: in_show_1(:sugar).spot)

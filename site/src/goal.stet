@@ -21,7 +21,7 @@ pub live prize: Prize? = if session.game.has(@chosen) {
 
 // Once its glass is broken, a prize needs height and no particular mixture.
 pub live mixture: Mixture? = if @prize is some(prize)
-    and session.game.stage(prize) is :in_glass(_) {
+    and session.game.state_of(prize) is :in_glass(_) {
   session.game.show.globe(prize).mixture
 } else {
   none

@@ -41,7 +41,7 @@ fn axis(less: Command, more: Command) -> F64 {
   if is_held(less) == is_held(more) { 0.0 } else if is_held(more) { 1.0 } else { -1.0 }
 }
 
-pub fn press_key(event: KeyEvent) {
+pub fn hold_key(event: KeyEvent) {
   command = command_of(event.code) else return
   event.prevent_default()
   @held_keys.add(event.code)

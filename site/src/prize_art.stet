@@ -2,15 +2,15 @@
 import ./camera
 import ./gong { Gong }
 import ./outlines { on_metal }
-import ./prizes { Globe, Stage, touching_distance }
+import ./prizes { Globe, PrizeState, touching_distance }
 import ./trinkets { Trinket }
 
-pub view HangingPrize(globe: Globe, stage: Stage, is_goal: Bool) {
+pub view HangingPrize(globe: Globe, state: PrizeState, is_goal: Bool) {
   // A prize from an earlier visit isn't celebrated again.
   var was_seen_hanging = false
 
   task notice_hanging {
-    run while stage != :collected
+    run while state != :collected
 
     @was_seen_hanging = true
   }
@@ -22,7 +22,7 @@ pub view HangingPrize(globe: Globe, stage: Stage, is_goal: Bool) {
     transform={camera.middle_of(globe.prize, globe.spot).translation()}
   >
     <line class="thread" y1="-2000" y2="-20"/>
-    match stage {
+    match state {
       :in_glass(ticks_rung) => {
         <g class.ringing={ticks_rung > 0}>
           <Trinket prize={globe.prize}/>

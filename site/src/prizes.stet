@@ -44,10 +44,10 @@ pub fn Globe.is_touched_by(self, flea: Flea) -> Bool {
 // The glass shatters once it has rung for this many ticks in a row.
 pub const ticks_to_shatter = 90
 
-pub type Stage = in_glass(ticks_rung: Int) | bare | collected
+pub type PrizeState = in_glass(ticks_rung: Int) | bare | collected
 
 // What becomes of a prize in one tick.
-pub fn Stage.next(self, globe: Globe, gong: Gong, flea: Flea) -> Stage {
+pub fn PrizeState.next(self, globe: Globe, gong: Gong, flea: Flea) -> PrizeState {
   match self {
     :in_glass(_) if not globe.rings_with(gong) => :in_glass(0)
     :in_glass(ticks) if ticks < ticks_to_shatter - 1 => :in_glass(ticks + 1)

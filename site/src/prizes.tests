@@ -35,18 +35,18 @@ test "touching means being close in all three directions" (prize: Prize) {
 }
 
 test "glass shatters on its 90th tick of ringing, and starts over if the mixture slips" {
-  var stage = Stage.in_glass(0)
+  var state = PrizeState.in_glass(0)
   for _ in 0..89 {
-    stage = stage.next(in_show_1(:sugar), gong_at([50]), Flea {})
+    state = state.next(in_show_1(:sugar), gong_at([50]), Flea {})
   }
 
-  expect stage == :in_glass(89)
-  expect stage.next(in_show_1(:sugar), gong_at([50]), Flea {}) == :bare
-  expect stage.next(in_show_1(:sugar), gong_at([39]), Flea {}) == :in_glass(0)
+  expect state == :in_glass(89)
+  expect state.next(in_show_1(:sugar), gong_at([50]), Flea {}) == :bare
+  expect state.next(in_show_1(:sugar), gong_at([39]), Flea {}) == :in_glass(0)
 }
 
 test "a prize can't be taken through its glass" {
   flea = Flea { spot: in_show_1(:sugar).spot, height: Prize.sugar.height }
-  expect Stage.in_glass(0).next(in_show_1(:sugar), Gong {}, flea) == :in_glass(0)
-  expect Stage.bare.next(in_show_1(:sugar), Gong {}, flea) == :collected
+  expect PrizeState.in_glass(0).next(in_show_1(:sugar), Gong {}, flea) == :in_glass(0)
+  expect PrizeState.bare.next(in_show_1(:sugar), Gong {}, flea) == :collected
 }

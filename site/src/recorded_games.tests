@@ -10,7 +10,7 @@ import ./shows { ShowNumber }
 
 // The player of the recorded games, who goes for any freed prize from the liveliest spot.
 fn play_as_recorded(game: Game, prize: Prize) -> Controls {
-  if game.stage(prize) != :bare { return obey(game, prize) }
+  if game.state_of(prize) != :bare { return obey(game, prize) }
   spot = liveliest_spot(game.gong)
   is_too_quiet = throw_height(game.gong, spot) < prize.height
   follow(if is_too_quiet { :get_louder(spot) } else { :grab(prize, spot) }, game, prize)

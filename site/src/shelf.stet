@@ -18,7 +18,7 @@ pub view Shelf() {
       for prize in Prize.all {
         <Place
           globe={session.game.show.globe(prize)}
-          is_free={session.game.stage(prize) == :bare}
+          is_free={session.game.state_of(prize) == :bare}
           is_won={session.game.has(prize)}
         />
       }

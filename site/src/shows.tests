@@ -1,4 +1,5 @@
-// The rules of the deal, in the ticket's own numbers, for every show.
+// The rules of the deal, for every show. The numbers are written out here, and not taken from the
+// code, so that one slip can't change both.
 import codec
 import sha256
 import ./camera

@@ -39,8 +39,8 @@ pub view Stage(game: Game, goal: Prize?, advice: Advice, shows_aids: Bool, child
       }
       for prize in Prize.all {
         globe = game.show.globe(prize)
-        if game.stage(prize) == :bare { <PrizeRing globe={globe} gong={game.gong}/> }
-        <HangingPrize globe={globe} stage={game.stage(prize)} is_goal={prize == goal}/>
+        if game.state_of(prize) == :bare { <PrizeRing globe={globe} gong={game.gong}/> }
+        <HangingPrize globe={globe} state={game.state_of(prize)} is_goal={prize == goal}/>
       }
       <Shadow game={game}/>
       if game.last_landing is some(landing) {

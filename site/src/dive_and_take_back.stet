@@ -3,14 +3,15 @@ import icons { Icon }
 import ./input
 import ./session
 
-pub view DiveButtons() {
+pub view DiveAndTakeBack() {
   <div id="dive-row">
     <DiveButton/>
     <TakeBackButton/>
   </div>
 }
 
-// A touch screen has no key to hold, so it gets a large button.
+// A touch screen has no key to hold, so it gets a large button. The empty `on.pointermove` makes it
+// follow a pointer that slides off it, so that it still hears that pointer let go.
 view DiveButton() {
   <button
     id="dive"

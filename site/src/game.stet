@@ -132,27 +132,11 @@ pub fn Game.is_won(self) -> Bool {
 // The clock stops with the last prize, though she can go on bouncing.
 pub fn Game.seconds(self) -> Int { @ticks / ticks_per_second }
 
+// Moves the game on by one tick. Each claim here is a rule of its own, beyond those that `Game`
+// makes of every method.
 pub fn Game.step(edit self, controls: Controls) {
-  // A prize never comes back, so it can't be collected twice.
-  claim every prize: Prize {
-    if old @has(prize) { @has(prize) }
-  }
-
-  // A prize is collected exactly when it's out of its glass and the flea touches it.
-  claim every prize: Prize {
-    if not old @has(prize) {
-      @has(prize) == (old @state_of(prize) == :bare and @show.globe(prize).is_touched_by(@flea))
-    }
-  }
-
-  // Glass only breaks while the gong is sounding its mixture.
-  claim every prize: Prize {
-    if old @state_of(prize) is :in_glass(_) and @state_of(prize) is not :in_glass(_) {
-      @show.globe(prize).rings_with(@gong)
-    }
-  }
-
-  // It breaks on the 90th tick in a row of that mixture, which is 0.75 seconds, and isn't mended.
+  // Glass breaks on the 90th tick in a row of its mixture, which is 0.75 seconds, and at no other
+  // time. A tick never mends it.
   claim every prize: Prize {
     match old @state_of(prize) {
       :in_glass(_) if not @show.globe(prize).rings_with(@gong) => @state_of(prize) == :in_glass(0)
@@ -162,24 +146,24 @@ pub fn Game.step(edit self, controls: Controls) {
     }
   }
 
+  // A prize is collected exactly when it's out of its glass and the flea touches it.
+  claim every prize: Prize {
+    if not old @has(prize) {
+      @has(prize) == (old @state_of(prize) == :bare and @show.globe(prize).is_touched_by(@flea))
+    }
+  }
+
+  // The clock runs until the last prize, and then stops.
+  claim @ticks == old @ticks + if old @is_won() { 0 } else { 1 }
+
   // Only a landing makes a pattern stronger.
   claim if @landings == old @landings {
     every pattern: Pattern { @gong.strength(pattern) <= old @gong.strength(pattern) }
   }
 
-  // Whatever the player does, a pattern gains nothing while she's over one of its lines.
-  claim every pattern: Pattern {
-    if pattern.is_motionless_at(@flea.spot) {
-      @gong.strength(pattern) <= old @gong.strength(pattern)
-    }
-  }
-
-  // She can't leave the gong.
+  // She can't leave the gong, and nor can the flea that taking back would restore.
   claim if old @flea.is_over_gong() and controls.steering.is_in_range() { @flea.is_over_gong() }
   claim if old @keeps_her_over_gong() and controls.steering.is_in_range() { @keeps_her_over_gong() }
-
-  // The clock runs until the last prize, and then stops.
-  claim @ticks == old @ticks + if old @is_won() { 0 } else { 1 }
 
   // The gong and the flea move on by the controls and nothing else in the game, such as its clock
   // or a dive that could be taken back. So the same dive from the same moment lands the same way.
